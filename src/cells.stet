@@ -1,0 +1,46 @@
+// Splits a line of the file into the columns that it fills on a screen, since that's how the person
+// who drew it lined things up.
+import unicode
+import ./refusal { Fault, Place, Refusal }
+
+// Each cell is a character as a person sees it. Every kind of space is " ", and the second column
+// of a wide character is "".
+pub data Row { line: Int, cells: List<Str> }
+
+pub fn Row.new(line: Int, text: Str) -> Row {
+  var row = Row { line, cells: [] }
+  for grapheme in unicode.graphemes(text.trim_end()) {
+    // An accent after a space is part of the space's grapheme, but it has no letter to sit on.
+    (spaces, visible) = unicode.split_prefix_where(grapheme, c => is_blank(c))
+    row.cells.grow_by(unicode.display_width(spaces), " ")
+
+    width = unicode.display_width(visible)
+    first_seen = visible.chars.first_where(c => not unicode.is_default_ignorable(c))
+    if first_seen is some(c) and (width == 0 or c.is_unsafe_to_print()) {
+      fail row.refusal(row.cells.size, if c == '\t' { :tab } else { :unprintable(c) })
+    }
+
+    if width > 0 {
+      row.cells.push(visible)
+      row.cells.grow_by(width - 1, "")
+    }
+  }
+
+  row
+}
+
+fn is_blank(c: Char) -> Bool { c.is_space() and not c.is_unsafe_to_print() }
+
+pub fn Row.is_blank(self) -> Bool { @cells.all(cell => cell == " ") }
+
+// A row goes on to the right as spaces.
+pub fn Row.cell(self, column: Int) -> Str { @cells.get(column) else " " }
+
+// Text is kept in NFC, so that it doesn't matter how an accent was typed.
+pub fn Row.text(self, start: Int, end: Int) -> Text { unicode.nfc(@cells[start..end].join("")) }
+
+pub fn Row.place(self, column: Int) -> Place { Place { line: @line, column: column + 1 } }
+
+pub fn Row.refusal(self, column: Int, take fault: Fault) -> Refusal {
+  Refusal { place: @place(column), fault }
+}
