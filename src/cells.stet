@@ -36,6 +36,11 @@ pub fn Row.is_blank(self) -> Bool { @cells.all(cell => cell == " ") }
 // A row goes on to the right as spaces.
 pub fn Row.cell(self, column: Int) -> Str { @cells.get(column) else " " }
 
+// Returns the first column from `start` on that has a space.
+pub fn Row.word_end(self, start: Size) -> Size {
+  start + (@cells[start..].find(" ") else @cells.size - start)
+}
+
 // Text is kept in NFC, so that it doesn't matter how an accent was typed.
 pub fn Row.text(self, start: Int, end: Int) -> Text { unicode.nfc(@cells[start..end].join("")) }
 

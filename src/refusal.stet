@@ -5,11 +5,27 @@ pub data Place { line: Int, column: Int }
 
 pub data Refusal { place: Place, fault: Fault }
 
-pub type Fault = tab | unprintable(Char)
+pub type Fault =
+  | tab
+  | unprintable(Char)
+  | stray_text(Text)
+  | open_bar
+  | gap_in_bar
+  | junction
+  | loose_stem
+  | broken_stem
+  | two_labels(Text, Text)
 
 pub fn Fault.message(self) -> Text {
   match self {
     :tab => "a tab has no fixed width, so use spaces"
     :unprintable(c) => "U+{Int(c).hex(4).upper_ascii()} can't stand by itself in a drawing"
+    :stray_text(text) => "\"{text}\" isn't part of an arc"
+    :open_bar => "the arc that starts here has no right end"
+    :gap_in_bar => "this arc has a gap in it"
+    :junction => "arcs can't join here: each needs two corners and two stems of its own"
+    :loose_stem => "this stem doesn't come down from the corner of an arc"
+    :broken_stem => "the stem above doesn't go on here: it has to run straight down to its word"
+    :two_labels(first, second) => "this arc has two labels, \"{first}\" and \"{second}\""
   }
 }

@@ -1,0 +1,53 @@
+// Describes the bars in `rows`, or else where and why they're refused.
+fn bars_in(rows: [Str]) -> Text {
+  var canopy = Canopy()
+  for index, text in rows {
+    canopy.add_row(Row(index + 1, text)) catch refusal {
+      return "{refusal.place.line}:{refusal.place.column} {refusal.fault}"
+    }
+  }
+
+  canopy.bars.map(bar => "{bar.left} {bar.label else "?"} {bar.right}").join(", ")
+}
+
+test "bars may touch, and be drawn in either style" {
+  expect bars_in(["+-a-++b+ ┌─c─┐╭d╮ ++"]) == "0 a 4, 5 b 7, 9 c 13, 14 d 16, 18 ? 19"
+}
+
+test "a label may have hyphens, spaces and wide characters" {
+  expect bars_in(["+--nmod:poss-x--+"]) == "0 nmod:poss-x 16"
+  expect bars_in(["+- direct object -+"]) == "0 direct object 18"
+  expect bars_in(["+-主語-+"]) == "0 主語 7"
+}
+
+test "however a crossing is drawn, each bar keeps its own ends" {
+  crossing = each("+", "|", "-", "┼", "│")
+  expect bars_in(["   +--a--+", "+-b{crossing}--+  |"]) == "3 a 9, 0 b 6"
+}
+
+test "a stem may pass behind a label" {
+  expect bars_in(["   +--a--+", "+-obj-+  |"]) == "3 a 9, 0 obj 6"
+}
+
+test "a bar has to be whole" {
+  expect bars_in(["+--a--"]) == "1:1 open_bar"
+  expect bars_in(["┌─a─ ┌─b─┐"]) == "1:1 open_bar"
+  expect bars_in(["+-a-- --+"]) == "1:6 gap_in_bar"
+  expect bars_in(["+-a  b-+"]) == "1:3 gap_in_bar"
+  expect bars_in(["+-a--b-+"]) == `1:6 two_labels("a", "b")`
+  expect bars_in(["+-a-+ oops"]) == `1:7 stray_text("oops")`
+}
+
+test "a stem has to be whole" {
+  expect bars_in(["+-a-+", "|"]) == "2:5 broken_stem"
+  expect bars_in(["+-a-+", " |  |"]) == "2:1 broken_stem"
+  expect bars_in(["+-a-+", "| | |"]) == "2:3 loose_stem"
+  expect bars_in(["+-a-|-+"]) == "1:5 loose_stem"
+}
+
+test "arcs can't share a stem" {
+  expect bars_in(["┌─a─┬─b─┐"]) == "1:5 junction"
+  expect bars_in(["+-a-+-b-+"]) == `1:6 stray_text("-b-+")`
+  expect bars_in(["+---a---+", "+-b-+   |"]) == "2:1 junction"
+  expect bars_in(["┌───a───┐", "│   ┌─b─┐"]) == "2:9 junction"
+}

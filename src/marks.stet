@@ -1,0 +1,27 @@
+// What each character means in a row of arcs. ASCII and box drawing can be mixed freely.
+import ./cells { Row }
+
+pub type Mark =
+  | blank
+  | dash
+  | upright
+  | plus  // This is a corner or a crossing, depending on whether a stem comes down to it.
+  | left_corner
+  | right_corner
+  | crossing
+  | junction
+  | text
+
+table mark_of(cell: Str) -> Mark {
+  " "                      => :blank
+  "-" or "─" or "–" or "—" => :dash
+  "|" or "│"               => :upright
+  "+"                      => :plus
+  "┌" or "╭"               => :left_corner
+  "┐" or "╮"               => :right_corner
+  "┼"                      => :crossing
+  "┬" or "┴" or "├" or "┤" or "└" or "┘" or "╰" or "╯" => :junction
+  else                     => :text
+}
+
+pub fn mark_at(row: Row, column: Int) -> Mark { mark_of(row.cell(column)) }
