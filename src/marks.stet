@@ -25,3 +25,6 @@ table mark_of(cell: Str) -> Mark {
 }
 
 pub fn mark_at(row: Row, column: Int) -> Mark { mark_of(row.cell(column)) }
+
+// These only count in the row of feet. Higher up, a v is a letter of a label.
+pub fn is_arrowhead(cell: Str) -> Bool { cell is "v" | "V" | "▼" | "▾" | "↓" }

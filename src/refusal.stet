@@ -15,6 +15,8 @@ pub type Fault =
   | loose_stem
   | broken_stem
   | two_labels(Text, Text)
+  | not_a_foot
+  | foot_on_no_word
 
 pub fn Fault.message(self) -> Text {
   match self {
@@ -27,5 +29,8 @@ pub fn Fault.message(self) -> Text {
     :loose_stem => "this stem doesn't come down from the corner of an arc"
     :broken_stem => "the stem above doesn't go on here: it has to run straight down to its word"
     :two_labels(first, second) => "this arc has two labels, \"{first}\" and \"{second}\""
+    :not_a_foot =>
+      "only | and v belong in the row above the words, and a blank line goes below them"
+    :foot_on_no_word => "it isn't clear which word this stem stands on"
   }
 }
