@@ -53,6 +53,7 @@ fn Canopy.find_right_end(self, row: Row, left: Size) -> Size {
       :plus | :right_corner if not has_stem => return column
       :upright | :crossing if not has_stem => fail row.refusal(column, :loose_stem)
       :right_corner | :junction => fail row.refusal(column, :junction)
+      :plus if mark_at(row, column + 1) == :blank => fail row.refusal(column, :junction)
       :left_corner => break
       :plus | :upright | :crossing | :blank | :dash | :text => {}
     }

@@ -49,5 +49,6 @@ test "arcs can't share a stem" {
   expect bars_in(["┌─a─┬─b─┐"]) == "1:5 junction"
   expect bars_in(["+-a-+-b-+"]) == `1:6 stray_text("-b-+")`
   expect bars_in(["+---a---+", "+-b-+   |"]) == "2:1 junction"
+  expect bars_in(["+---a---+", "|   +-b-+"]) == "2:9 junction"
   expect bars_in(["┌───a───┐", "│   ┌─b─┐"]) == "2:9 junction"
 }

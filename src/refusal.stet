@@ -17,6 +17,13 @@ pub type Fault =
   | two_labels(Text, Text)
   | not_a_foot
   | foot_on_no_word
+  | no_arrow
+  | two_arrows
+  | no_label
+  | two_parents(word: Text, first: Text, second: Text)
+  | two_roots(Text, Text)
+  | cycle(List<Text>)
+  | no_sentence
 
 pub fn Fault.message(self) -> Text {
   match self {
@@ -32,5 +39,13 @@ pub fn Fault.message(self) -> Text {
     :not_a_foot =>
       "only | and v belong in the row above the words, and a blank line goes below them"
     :foot_on_no_word => "it isn't clear which word this stem stands on"
+    :no_arrow => "this arc needs an arrowhead (v) above the word that depends on the other"
+    :two_arrows => "this arc has an arrowhead at both ends"
+    :no_label => "this arc has no label"
+    :two_parents(word, first, second) => "\"{word}\" has two parents, \"{first}\" and \"{second}\""
+    :two_roots(first, second) =>
+      "neither \"{first}\" nor \"{second}\" has a parent, but only one word can be the root"
+    :cycle(words) => "the arcs form a cycle: {words.join(" -> ")}"
+    :no_sentence => "there is no sentence in this file"
   }
 }

@@ -1,0 +1,40 @@
+// Reads a file of drawings. A blank line ends a line of a sentence, === ends the sentence, and #
+// starts a comment.
+import ./cells { Row }
+import ./refusal { Place, Refusal }
+import ./sentence { Sentence }
+import ./tree { Tree }
+
+pub fn read_sentences(file: Str) -> List<Tree> {
+  var trees = List<Tree>(), first_line = 1
+  lines = file.trim_prefix("\u{feff}").lines()
+  for section in lines.split_where(line => is_divider(line)) {
+    if read_sentence(section, first_line) is some(tree) { trees.push(tree) }
+    first_line += section.size + 1
+  }
+
+  if trees.is_empty() {
+    fail Refusal { place: Place { line: 1, column: 1 }, fault: :no_sentence }
+  }
+
+  trees
+}
+
+fn is_divider(line: Str) -> Bool {
+  line.starts_with("===") and line.trim_end().trim_chars("=") == ""
+}
+
+// Returns none if there are only blank lines and comments.
+fn read_sentence(lines: [Str], first_line: Int) -> Tree? {
+  var rows = List<Row>()
+  for index, line in lines {
+    if not line.starts_with("#") { rows.push(Row(first_line + index, line)) }
+  }
+
+  var sentence = Sentence()
+  for block in rows.split_where(row => row.is_blank()) {
+    if not block.is_empty() { sentence.add_line(block) }
+  }
+
+  if sentence.is_empty() { none } else { sentence.finish() }
+}
