@@ -3,11 +3,15 @@
 // An arc is a level bar, with a stem that hangs straight down from each corner. Nothing else may
 // turn, so a crossing leaves no choice to make, and an arc's ends are the columns of its corners.
 import ./cells { Row }
-import ./marks { Mark, mark_at }
+import ./marks { mark_at, mark_of }
 import ./refusal { Place }
 
-// `left` and `right` are the columns of the corners, from 0.
-pub data Bar { place: Place, left: Size, right: Size, label: Text? }
+// A tag, such as [1], takes the place of a corner where an arc continues on another line.
+pub data Tag { name: Text, place: Place }
+
+pub type End = corner(column: Size) | tag(Tag)
+
+pub data Bar { place: Place, left: End, right: End, label: Text? }
 
 // The bars that have been read so far, and the columns of the stems that hang from them.
 pub type Canopy { pub readonly bars: List<Bar> = [], pub readonly stems: Set<Size> = Set() }
@@ -25,7 +29,7 @@ pub fn Canopy.add_row(edit self, row: Row) {
     has_stem = @stems.has(column)
     match mark {
       :upright => if not has_stem { fail row.refusal(column, :loose_stem) }
-      :plus | :left_corner if not has_stem => column = @add_bar(row, column)
+      :plus | :left_corner | :tag_start if not has_stem => column = @add_bar(row, column)
       :plus | :left_corner | :junction => fail row.refusal(column, :junction)
       _ if has_stem => fail row.refusal(column, :broken_stem)
       :blank => {}
@@ -36,20 +40,41 @@ pub fn Canopy.add_row(edit self, row: Row) {
   }
 }
 
-// Reads the bar whose left corner is at `left`, and returns the column where it ends.
-fn Canopy.add_bar(edit self, row: Row, left: Size) -> Size {
-  right = @find_right_end(row, left)
-  @bars.push(Bar { place: row.place(left), left, right, label: read_label(row, left + 1, right) })
-  @stems.add(left)
-  @stems.add(right)
-  right
+// Reads the bar that starts at `start`, and returns its last column.
+fn Canopy.add_bar(edit self, row: Row, start: Size) -> Size {
+  (left, after_left) = @add_end(row, start)
+  right_start = @find_right_end(row, after_left) else fail row.refusal(start, :open_bar)
+  label = read_label(row, after_left, right_start)
+  (right, after_right) = @add_end(row, right_start)
+  @bars.push(Bar { place: row.place(start), left, right, label })
+  after_right - 1
+}
+
+// Reads the corner or tag that starts at `start`, and also returns the column after it.
+fn Canopy.add_end(edit self, row: Row, start: Size) -> (End, Size) {
+  if mark_at(row, start) != :tag_start {
+    @stems.add(start)
+    return (:corner(start), start + 1)
+  }
+
+  close = start + (row.cells[start..].find("]") else fail row.refusal(start, :bad_tag))
+  for column in start..=close {
+    if @stems.has(column) { fail row.refusal(column, :broken_stem) }
+  }
+
+  is_one_word =
+    close > start + 1 and row.cells[start + 1..close].all(cell => mark_of(cell) == :text)
+  if not is_one_word { fail row.refusal(start, :bad_tag) }
+  (:tag(Tag { name: row.text(start + 1, close), place: row.place(start) }), close + 1)
 }
 
 // A stem from above may pass behind any part of a bar but its ends, so a + on one is a crossing.
-fn Canopy.find_right_end(self, row: Row, left: Size) -> Size {
-  for column in left + 1..row.cells.size {
+fn Canopy.find_right_end(self, row: Row, from: Size) -> Size? {
+  for column in from..row.cells.size {
     has_stem = @stems.has(column)
     match mark_at(row, column) {
+      :tag_start => return column
+      :tag_end => fail row.refusal(column, :bad_tag)
       :plus | :right_corner if not has_stem => return column
       :upright | :crossing if not has_stem => fail row.refusal(column, :loose_stem)
       :right_corner | :junction => fail row.refusal(column, :junction)
@@ -59,7 +84,7 @@ fn Canopy.find_right_end(self, row: Row, left: Size) -> Size {
     }
   }
 
-  fail row.refusal(left, :open_bar)
+  none
 }
 
 // Between its ends, a bar is an unbroken line with at most one label in it. That label may have

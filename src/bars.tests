@@ -7,7 +7,16 @@ fn bars_in(rows: [Str]) -> Text {
     }
   }
 
-  canopy.bars.map(bar => "{bar.left} {bar.label else "?"} {bar.right}").join(", ")
+  canopy.bars
+    .map(bar => "{describe(bar.left)} {bar.label else "?"} {describe(bar.right)}")
+    .join(", ")
+}
+
+fn describe(end: End) -> Text {
+  match end {
+    :corner(column) => "{column}"
+    :tag(tag) => "[{tag.name}]"
+  }
 }
 
 test "bars may touch, and be drawn in either style" {
@@ -51,4 +60,10 @@ test "arcs can't share a stem" {
   expect bars_in(["+---a---+", "+-b-+   |"]) == "2:1 junction"
   expect bars_in(["+---a---+", "|   +-b-+"]) == "2:9 junction"
   expect bars_in(["┌───a───┐", "│   ┌─b─┐"]) == "2:9 junction"
+}
+
+test "a tag can stand for either corner" {
+  expect bars_in(["[1]-a-+ [x]--[x] +-b[12]"]) == "[1] a 6, [x] ? [x], 17 b [12]"
+  expect bars_in([each("+-a-[1", "+-a-[]", "+-a-[1 2]", "+-a-]-+")]) == "1:5 bad_tag"
+  expect bars_in(["     +-a-+", "+-b-[1]  |"]) == "2:6 broken_stem"
 }

@@ -10,9 +10,11 @@ pub type Mark =
   | right_corner
   | crossing
   | junction
+  | tag_start
+  | tag_end
   | text
 
-table mark_of(cell: Str) -> Mark {
+pub table mark_of(cell: Str) -> Mark {
   " "                      => :blank
   "-" or "─" or "–" or "—" => :dash
   "|" or "│"               => :upright
@@ -21,6 +23,8 @@ table mark_of(cell: Str) -> Mark {
   "┐" or "╮"               => :right_corner
   "┼"                      => :crossing
   "┬" or "┴" or "├" or "┤" or "└" or "┘" or "╰" or "╯" => :junction
+  "["                      => :tag_start
+  "]"                      => :tag_end
   else                     => :text
 }
 

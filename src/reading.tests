@@ -63,3 +63,55 @@ test "what isn't one tree is refused" {
 }
 
 expect read(["# only this", "===", " "]) == "1:1: there is no sentence in this file"
+
+test "arcs that continue are matched by their tags, and not by their heights" {
+  drawing = """
+    +-a---[1]
+    |+----[2]
+    ||
+    x
+
+    [2]-b---+
+    [1]-+   |
+        v   v
+        y   z
+    """
+
+  expect read(drawing.lines()) == "x y<1:a z<1:b"
+}
+
+test "an arc may skip a line or pass through it, and a finished tag can be used again" {
+  drawing = """
+    +-a-[1]
+    |+b-[2]
+    v|
+    w
+
+        +c[2]
+    [2]+|
+       v|
+       x
+
+    [2]-c-[3]
+    [1]-+
+        |
+        y
+
+    [3]+
+       v
+       z
+    """
+
+  expect read(drawing.lines()) == "w<3:a x<1:b y z<2:c"
+}
+
+test "tags have to pair up" {
+  expect read(["+a[1]", "|", "x"]) == "1:3: no later line continues the arc with the tag [1]"
+  expect read(["+a[1] [1]+", "|        v", "x        y"])
+    == "1:7: no unfinished arc on an earlier line has the tag [1]"
+  expect read(["+-a[1]", "|+b[1]", "||", "x"])
+    == "2:4: another unfinished arc already has the tag [1]"
+  expect read(["+a[1]", "|", "x", "", "[1]b+", "    v", "    y"])
+    == `5:1: this arc has two labels, "a" and "b"`
+  expect read(["+a[1]", "|", "x", "===", "[1]+", "   v", "   y"]).starts_with("1:3: no later line")
+}

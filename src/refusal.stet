@@ -15,6 +15,10 @@ pub type Fault =
   | loose_stem
   | broken_stem
   | two_labels(Text, Text)
+  | bad_tag
+  | tag_in_use(Text)
+  | tag_never_left(Text)
+  | tag_never_resumed(Text)
   | not_a_foot
   | foot_on_no_word
   | no_arrow
@@ -36,6 +40,10 @@ pub fn Fault.message(self) -> Text {
     :loose_stem => "this stem doesn't come down from the corner of an arc"
     :broken_stem => "the stem above doesn't go on here: it has to run straight down to its word"
     :two_labels(first, second) => "this arc has two labels, \"{first}\" and \"{second}\""
+    :bad_tag => "a tag is a number or a word in brackets, such as [1]"
+    :tag_in_use(name) => "another unfinished arc already has the tag [{name}]"
+    :tag_never_left(name) => "no unfinished arc on an earlier line has the tag [{name}]"
+    :tag_never_resumed(name) => "no later line continues the arc with the tag [{name}]"
     :not_a_foot =>
       "only | and v belong in the row above the words, and a blank line goes below them"
     :foot_on_no_word => "it isn't clear which word this stem stands on"

@@ -1,14 +1,21 @@
 // Traces a sentence's arcs to their words, one line at a time.
-import ./bars { Canopy }
+import ./bars { Bar, Canopy }
 import ./cells { Row }
 import ./feet { Foot, Word, read_feet, read_words }
 import ./refusal { Place, Refusal }
 import ./tree { Arc, NotATree, Tree }
 
+// An arc that has been followed from its left end, but not yet to its right one.
+type Trail { place: Place, start: Foot, label: Text? }
+
+// A trail that left its line, at the tag in `place`.
+type Waiting { trail: Trail, place: Place }
+
 pub type Sentence {
   words: List<Word> = [],
   arcs: List<Arc> = [],
-  arrows: List<Place> = [],  // This has each arc's arrowhead.
+  arrows: List<Place> = [],             // This has each arc's arrowhead.
+  waiting: Map<Text, Waiting> = Map(),  // The keys are the names of tags.
 }
 
 pub fn Sentence.new() -> Sentence { Sentence {} }
@@ -26,18 +33,52 @@ pub fn Sentence.add_line(edit self, rows: [Row]) {
 
     var feet = read_feet(rows[rows.size - 2], canopy.stems, words)
     for _, edit foot in feet { foot.word += @words.size }
-    for bar in canopy.bars {
-      @add_arc(bar.place, feet[bar.left], feet[bar.right], bar.label)
-    }
+
+    // Every arc arrives before any leaves, so a tag can be used again on the line where it's done,
+    // and the order of the rows doesn't matter.
+    var trails = List<Trail>()
+    for bar in canopy.bars { trails.push(@enter(bar, feet)) }
+    for at, bar in canopy.bars { @leave(bar, trails[at], feet) }
   }
 
   @words.append(words)
 }
 
-fn Sentence.add_arc(edit self, place: Place, first: Foot, second: Foot, label: Text?) {
-  (head, dependent) = match (first.is_arrow, second.is_arrow) {
-    (false, true) => (first, second)
-    (true, false) => (second, first)
+// Starts or resumes the arc that `bar` is part of.
+fn Sentence.enter(edit self, bar: Bar, feet: Map<Size, Foot>) -> Trail {
+  match bar.left {
+    :corner(column) => Trail { place: bar.place, start: feet[column], label: bar.label }
+    :tag(tag) => {
+      Waiting { trail, .. } = @waiting.swap_remove(tag.name)
+        else fail Refusal { place: tag.place, fault: :tag_never_left(tag.name) }
+      if trail.label is some(earlier) and bar.label is some(later) and earlier != later {
+        fail Refusal { place: bar.place, fault: :two_labels(earlier, later) }
+      }
+
+      Trail { ..trail, label: trail.label else bar.label }
+    }
+  }
+}
+
+// Ends the arc that `bar` is part of, or leaves it for a later line.
+fn Sentence.leave(edit self, bar: Bar, trail: Trail, feet: Map<Size, Foot>) {
+  match bar.right {
+    :corner(column) => @add_arc(trail, feet[column])
+    :tag(tag) => {
+      if @waiting.has(tag.name) {
+        fail Refusal { place: tag.place, fault: :tag_in_use(tag.name) }
+      }
+
+      @waiting[tag.name] = Waiting { trail, place: tag.place }
+    }
+  }
+}
+
+fn Sentence.add_arc(edit self, trail: Trail, end: Foot) {
+  Trail { place, start, label } = trail
+  (head, dependent) = match (start.is_arrow, end.is_arrow) {
+    (false, true) => (start, end)
+    (true, false) => (end, start)
     (false, false) => fail Refusal { place, fault: :no_arrow }
     (true, true) => fail Refusal { place, fault: :two_arrows }
   }
@@ -49,6 +90,10 @@ fn Sentence.add_arc(edit self, place: Place, first: Foot, second: Foot, label: T
 
 pub fn Sentence.finish(self) -> Tree {
   require not @is_empty()
+
+  if @waiting.entry_list().first() is some(entry) {
+    fail Refusal { place: entry.value.place, fault: :tag_never_resumed(entry.key) }
+  }
 
   Tree(@words.map(word => word.text), @arcs) catch reason { fail @explain(reason) }
 }
