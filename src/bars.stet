@@ -3,7 +3,7 @@
 // An arc is a level bar, with a stem that hangs straight down from each corner. Nothing else may
 // turn, so a crossing leaves no choice to make, and an arc's ends are the columns of its corners.
 import ./cells { Row }
-import ./marks { mark_at, mark_of }
+import ./marks { is_arrowhead, mark_at, mark_of }
 import ./refusal { Place }
 
 // A tag, such as [1], takes the place of a corner where an arc continues on another line.
@@ -14,11 +14,17 @@ pub type End = corner(column: Size) | tag(Tag)
 pub data Bar { place: Place, left: End, right: End, label: Text? }
 
 // The bars that have been read so far, and the columns of the stems that hang from them.
-pub type Canopy { pub readonly bars: List<Bar> = [], pub readonly stems: Set<Size> = Set() }
+pub type Canopy {
+  pub readonly bars: List<Bar> = [],
+  pub readonly stems: Set<Size> = Set(),
+  pub readonly root_stems: List<Size> = [],  // These hang from the word "root" instead of a bar.
+}
+
+const root_mark = "root"
 
 pub fn Canopy.new() -> Canopy { Canopy {} }
 
-pub fn Canopy.add_row(edit self, row: Row) {
+pub fn Canopy.add_row(edit self, row: Row, below: Row) {
   for stem in @stems {
     if stem >= row.cells.size { fail row.refusal(stem, :broken_stem) }
   }
@@ -33,10 +39,40 @@ pub fn Canopy.add_row(edit self, row: Row) {
       :plus | :left_corner | :junction => fail row.refusal(column, :junction)
       _ if has_stem => fail row.refusal(column, :broken_stem)
       :blank => {}
+      :text if is_root_mark(row, column) => column = @add_root_mark(row, column, below)
       else => fail row.refusal(column, :stray_text(row.text(column, row.word_end(column))))
     }
 
     column += 1
+  }
+}
+
+fn is_root_mark(row: Row, start: Size) -> Bool {
+  end = start + root_mark.size
+  end <= row.cells.size
+    and row.text(start, end).equals_no_case_ascii(root_mark)
+    and mark_at(row, end) != :text
+}
+
+// Finds the stem that starts below the root mark at `start`, and returns the mark's last column.
+fn Canopy.add_root_mark(edit self, row: Row, start: Size, below: Row) -> Size {
+  end = start + root_mark.size
+  @refuse_stems(row, start, end)
+  var stems = List<Size>()
+  for column in start..end {
+    if mark_at(below, column) == :upright or is_arrowhead(below.cell(column)) { stems.push(column) }
+  }
+
+  [stem] = stems else fail row.refusal(start, :bad_root_mark)
+  @stems.add(stem)
+  @root_stems.push(stem)
+  end - 1
+}
+
+// A stem can't pass behind a tag or a root mark.
+fn Canopy.refuse_stems(self, row: Row, start: Size, end: Size) {
+  for column in start..end {
+    if @stems.has(column) { fail row.refusal(column, :broken_stem) }
   }
 }
 
@@ -58,10 +94,7 @@ fn Canopy.add_end(edit self, row: Row, start: Size) -> (End, Size) {
   }
 
   close = start + (row.cells[start..].find("]") else fail row.refusal(start, :bad_tag))
-  for column in start..=close {
-    if @stems.has(column) { fail row.refusal(column, :broken_stem) }
-  }
-
+  @refuse_stems(row, start, close + 1)
   is_one_word =
     close > start + 1 and row.cells[start + 1..close].all(cell => mark_of(cell) == :text)
   if not is_one_word { fail row.refusal(start, :bad_tag) }

@@ -2,7 +2,10 @@
 fn bars_in(rows: [Str]) -> Text {
   var canopy = Canopy()
   for index, text in rows {
-    canopy.add_row(Row(index + 1, text)) catch refusal {
+    canopy.add_row(
+      Row(index + 1, text),
+      Row(index + 2, rows.get(index + 1) else ""),
+    ) catch refusal {
       return "{refusal.place.line}:{refusal.place.column} {refusal.fault}"
     }
   }

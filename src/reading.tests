@@ -115,3 +115,17 @@ test "tags have to pair up" {
     == `5:1: this arc has two labels, "a" and "b"`
   expect read(["+a[1]", "|", "x", "===", "[1]+", "   v", "   y"]).starts_with("1:3: no later line")
 }
+
+test "the root may be marked, at any height" {
+  expect read(["   root", "+-a-+|", "v   |v", "x   yy"]) == "x<2:a yy"
+  expect read(["+-a-+ROOT", "v   |v", "x   yy"]) == "x<2:a yy"
+  expect read(["      root", "+-a----|+", "v      v|", "x      yy"]) == "x<2:a yy"
+}
+
+test "a root mark has to point to the root" {
+  expect read(["root", "|+-a-+", "vv   |", "xx   y"])
+    == `3:1: "xx" is marked as the root, but depends on "y"`
+  expect read(["root", each("     v", "vv"), "x"])
+    == `1:1: "root" needs exactly one stem right below it`
+  expect read(["roots", "v", "x"]) == `1:1: "roots" isn't part of an arc`
+}

@@ -27,6 +27,8 @@ pub type Fault =
   | two_parents(word: Text, first: Text, second: Text)
   | two_roots(Text, Text)
   | cycle(List<Text>)
+  | bad_root_mark
+  | root_has_parent(word: Text, parent: Text)
   | no_sentence
 
 pub fn Fault.message(self) -> Text {
@@ -54,6 +56,9 @@ pub fn Fault.message(self) -> Text {
     :two_roots(first, second) =>
       "neither \"{first}\" nor \"{second}\" has a parent, but only one word can be the root"
     :cycle(words) => "the arcs form a cycle: {words.join(" -> ")}"
+    :bad_root_mark => "\"root\" needs exactly one stem right below it"
+    :root_has_parent(word, parent) =>
+      "\"{word}\" is marked as the root, but depends on \"{parent}\""
     :no_sentence => "there is no sentence in this file"
   }
 }

@@ -14,7 +14,8 @@ type Waiting { trail: Trail, place: Place }
 pub type Sentence {
   words: List<Word> = [],
   arcs: List<Arc> = [],
-  arrows: List<Place> = [],             // This has each arc's arrowhead.
+  arrows: List<Place> = [],  // This has each arc's arrowhead.
+  marked_roots: List<Foot> = [],
   waiting: Map<Text, Waiting> = Map(),  // The keys are the names of tags.
 }
 
@@ -29,10 +30,11 @@ pub fn Sentence.add_line(edit self, rows: [Row]) {
   words = read_words(rows[rows.size - 1])
   if rows.size > 1 {
     var canopy = Canopy()
-    for row in rows[..rows.size - 2] { canopy.add_row(row) }
+    for at in 0..rows.size - 2 { canopy.add_row(rows[at], rows[at + 1]) }
 
     var feet = read_feet(rows[rows.size - 2], canopy.stems, words)
     for _, edit foot in feet { foot.word += @words.size }
+    for stem in canopy.root_stems { @marked_roots.push(feet[stem]) }
 
     // Every arc arrives before any leaves, so a tag can be used again on the line where it's done,
     // and the order of the rows doesn't matter.
@@ -95,7 +97,17 @@ pub fn Sentence.finish(self) -> Tree {
     fail Refusal { place: entry.value.place, fault: :tag_never_resumed(entry.key) }
   }
 
-  Tree(@words.map(word => word.text), @arcs) catch reason { fail @explain(reason) }
+  tree = Tree(@words.map(word => word.text), @arcs) catch reason { fail @explain(reason) }
+  for foot in @marked_roots {
+    if tree.parents[foot.word] is some(parent) {
+      fail Refusal {
+        place: foot.place,
+        fault: :root_has_parent(@text(foot.word), @text(parent.word)),
+      }
+    }
+  }
+
+  tree
 }
 
 fn Sentence.explain(self, reason: NotATree) -> Refusal {
