@@ -58,11 +58,14 @@ fn is_root_mark(row: Row, start: Size) -> Bool {
 fn Canopy.add_root_mark(edit self, row: Row, start: Size, below: Row) -> Size {
   end = start + root_mark.size
   @refuse_stems(row, start, end)
-  var stems = List<Size>()
+  var uprights = List<Size>(), arrowheads = List<Size>()
   for column in start..end {
-    if mark_at(below, column) == :upright or is_arrowhead(below.cell(column)) { stems.push(column) }
+    if mark_at(below, column) == :upright { uprights.push(column) }
+    if is_arrowhead(below.cell(column)) { arrowheads.push(column) }
   }
 
+  // Beside an upright, a v can only be a letter of a label that the stem passes.
+  stems = if uprights.is_empty() { arrowheads } else { uprights }
   [stem] = stems else fail row.refusal(start, :bad_root_mark)
   @stems.add(stem)
   @root_stems.push(stem)

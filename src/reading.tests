@@ -120,6 +120,7 @@ test "the root may be marked, at any height" {
   expect read(["   root", "+-a-+|", "v   |v", "x   yy"]) == "x<2:a yy"
   expect read(["+-a-+ROOT", "v   |v", "x   yy"]) == "x<2:a yy"
   expect read(["      root", "+-a----|+", "v      v|", "x      yy"]) == "x<2:a yy"
+  expect read(["    root", "+-adv--|+", "v      v|", "x      yy"]) == "x<2:adv yy"
 }
 
 test "a root mark has to point to the root" {
