@@ -1,3 +1,7 @@
+import random
+import tasks
+import ./samples { random_tree, random_words, scribble }
+
 // Describes each word as `word<head:label`, with heads counted from 1, or else gives the refusal.
 fn read(lines: [Str]) -> Text {
   trees = read_sentences(lines.join("\n")) catch refusal {
@@ -129,4 +133,25 @@ test "a root mark has to point to the root" {
   expect read(["root", each("     v", "vv"), "x"])
     == `1:1: "root" needs exactly one stem right below it`
   expect read(["roots", "v", "x"]) == `1:1: "roots" isn't part of an arc`
+}
+
+test "a tree is read back the same, however it's drawn" (seed: u32) {
+  var rng = random.new(seed)
+  tree = random_tree(edit rng, random_words(edit rng))
+  expect read(scribble(edit rng, tree).lines()) == describe(tree)
+}
+
+test "a damaged drawing is read or refused, without a crash or a hang" (seed: u32) {
+  var rng = random.new(seed)
+  tree = random_tree(edit rng, random_words(edit rng))
+  var chars = scribble(edit rng, tree).char_list()
+  noise = " \n\t-|+v[]1#=┌┐┬猫\u{301}\u{200d}".char_list()
+  for _ in 0..=rng.below(3) {
+    var at = rng.below(chars.size)
+    while chars[at] == ' ' and rng.chance(0.9) { at = rng.below(chars.size) }
+    chars[at] = noise[rng.below(noise.size)]
+  }
+
+  damaged = chars.map(c => "{c}").join("")
+  _ = tasks.isolated(limits: tasks.Limits { cpu: :total(1s) }, () => read(damaged.lines()).size)
 }

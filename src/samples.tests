@@ -1,0 +1,133 @@
+// Random trees, and a careless artist who draws them. This shares no code with the program's own
+// drawing, and follows only the notation in README.md.
+import random { Rng }
+import unicode
+import ./tree { Arc, Tree }
+
+const vocabulary: List<Text> = [
+  "I", "v", "|", "+", "root", "[1]", "n't", "café", "猫", "食べた", "👩‍👩‍👧", "New_York",
+]
+
+const labels: List<Text> = ["a", "v", "root", "nmod:of", "x-comp", "my obj", "主語"]
+
+fn pick(edit rng: Rng, choices: [Text]) -> Text { choices[rng.below(choices.size)] }
+
+fn shuffled(edit rng: Rng, count: Size) -> List<Size> {
+  var order = List<Size>.filled_by(count, at => at)
+  rng.shuffle(edit order)
+  order
+}
+
+pub fn random_words(edit rng: Rng) -> List<Text> {
+  count = rng.between(1, 10)
+  List.filled_by(count, _ => pick(edit rng, vocabulary))
+}
+
+// Any tree can come out, so most have arcs that cross.
+pub fn random_tree(edit rng: Rng, words: [Text]) -> Tree {
+  order = shuffled(edit rng, words.size)
+  var arcs = List<Arc>()
+  for at in 1..order.size {
+    arcs.push(Arc {
+      head: order[rng.below(at)],
+      dependent: order[at],
+      label: pick(edit rng, labels),
+    })
+  }
+
+  Tree(copy words, arcs) catch _ { panic("each word hangs from one that's already in the tree") }
+}
+
+// Draws `tree` with random line breaks, spacing, heights and characters.
+pub fn scribble(edit rng: Rng, tree: Tree) -> Text {
+  var drawing = "", start = 0
+  while start < tree.words.size {
+    end = if rng.chance(0.3) {
+      tree.words.size
+    } else {
+      start + 1 + rng.below(tree.words.size - start)
+    }
+
+    drawing.add(scribble_line(edit rng, tree, start, end) + "\n")
+    start = end
+  }
+
+  drawing
+}
+
+type Sheet { rows: List<List<Text>> }
+
+fn Sheet.write(edit self, row: Int, column: Int, text: Str) {
+  var at = column
+  for grapheme in unicode.graphemes(text) {
+    width = unicode.display_width(grapheme)
+    @rows[row].grow_to(at + width, " ")
+    for offset in 0..width {
+      @rows[row][at + offset] = if offset == 0 { grapheme } else { "" }
+    }
+
+    at += width
+  }
+}
+
+const room = 14  // This is enough for a tag and a label.
+
+// An arc is known by its dependent, which is also its tag.
+fn scribble_line(edit rng: Rng, tree: Tree, start: Int, end: Int) -> Text {
+  var arcs = List<(Size, Size)>()
+  for word in shuffled(edit rng, tree.words.size) {
+    parent = tree.parents[word] else continue
+    is_here = start <= word < end or start <= parent.word < end
+    passes = min(word, parent.word) < start and max(word, parent.word) >= end
+    if is_here or (passes and rng.chance(0.5)) { arcs.push((word, parent.word)) }
+  }
+
+  feet_row = arcs.size
+  var sheet = Sheet { rows: List.filled(feet_row + 2, List<Text>()) }
+  var columns = Map<(Size, Size), Int>(), x = room + tree.words.size
+  for word in start..end {
+    ends = arcs.filter(((dependent, head)) => word == dependent or word == head)
+    sheet.write(feet_row + 1, x, tree.words[word])
+    first = x + rng.below(unicode.display_width(tree.words[word])) - rng.below(max(ends.size, 1))
+    for offset, at in shuffled(edit rng, ends.size) { columns[(ends[at].0, word)] = first + offset }
+    x += 8 + 2 * tree.words.size + room + rng.below(3)
+  }
+
+  // Bars are drawn from the top, each over the stems that it crosses.
+  var stems = List<Int>()
+  for row, (dependent, head) in arcs {
+    left = columns.get((dependent, min(dependent, head)))
+    right = columns.get((dependent, max(dependent, head)))
+    from = left else 0
+    to = right else x
+    for column in from..to { sheet.write(row, column, pick(edit rng, ["-", "─"])) }
+    for stem in stems {
+      crossings: List<Text> = ["|", "+", "┼", "-"]
+      sheet.write(row, stem, if from < stem < to { pick(edit rng, crossings) } else { "│" })
+    }
+
+    sheet.write(
+      row,
+      from,
+      if left is none { "[{dependent}]" } else { pick(edit rng, ["+", "┌", "╭"]) },
+    )
+    sheet.write(
+      row,
+      to,
+      if right is none { "[{dependent}]" } else { pick(edit rng, ["+", "┐", "╮"]) },
+    )
+    if start <= dependent < end or rng.chance(0.3) {
+      sheet.write(row, from + 3 + rng.below(3), tree.parents[dependent]?.label else "")
+    }
+
+    for column in [left, right] {
+      if column is some(stem) { stems.push(stem) }
+    }
+  }
+
+  for (dependent, word), column in columns {
+    sheet.write(feet_row, column, if word == dependent { pick(edit rng, ["v", "▼"]) } else { "|" })
+  }
+
+  sheet.rows.map(row => row.join("") + "\n").join("")
+}
