@@ -131,3 +131,31 @@ fn scribble_line(edit rng: Rng, tree: Tree, start: Int, end: Int) -> Text {
 
   sheet.rows.map(row => row.join("") + "\n").join("")
 }
+
+// Builds a tree from words such as `the<2:det`, whose heads count from 1. The root has no `<`.
+pub fn parse_tree(text: Str) -> Tree {
+  var words = List<Text>(), arcs = List<Arc>()
+  for entry in text.words() {
+    (word, parent) = entry.cut('<')
+    if parent is some(head_and_label) {
+      (head, label) = head_and_label.cut(':')
+      number = head.to_int() else panic("a head is a number")
+      arcs.push(Arc { head: number - 1, dependent: words.size, label: label else "dep" })
+    }
+
+    words.push(word)
+  }
+
+  Tree(words, arcs) catch _ { panic("a sample is a tree") }
+}
+
+// Divides `letters` into words at random.
+pub fn random_division(edit rng: Rng, letters: Str) -> List<Text> {
+  var words = List<Text>()
+  for c in letters.chars {
+    if words.is_empty() or rng.chance(0.6) { words.push("") }
+    words[words.size - 1].push_char(c)
+  }
+
+  words
+}

@@ -1,0 +1,98 @@
+import random
+import ./reading { read_sentences }
+import ./samples { parse_tree, random_division, random_tree, random_words, scribble }
+
+// Lists the words whose parents are disputed, on each side.
+fn disputes(first: Str, second: Str) -> Text {
+  comparison = compare(parse_tree(first), parse_tree(second))
+  "{disputed_words(comparison.first)}/{disputed_words(comparison.second)}"
+}
+
+fn disputed_words(side: Side) -> Text {
+  var words = List<Text>()
+  for at, word in side.analysis.tree.words {
+    if side.is_disputed[at] { words.push(word) }
+  }
+
+  words.join(" ")
+}
+
+test "a different head, label or root is disputed" {
+  expect disputes("a<2 b c<2", "a<3 b c<2") == "a/a"
+  expect disputes("a<2:obj b", "a<2:Obj b") == "a/a"
+  expect disputes("a<2 b", "a b<1") == "a b/a b"
+}
+
+test "a repeated word isn't mistaken for its twin" {
+  expect disputes("had had<1 it<1", "had had<1 it<2") == "it/it"
+}
+
+test "an arc inside the other's word isn't disputed" {
+  expect disputes("eat icecream<1:obj", "eat ice<3:compound cream<1:obj") == "/"
+  expect disputes("in<2:case New_York", "in<3:case New<3:flat York") == "/"
+  expect disputes("می\u{200c}روم", "می<2:aux روم") == "/"
+  expect disputes("간다", "\u{1100}\u{1161} \u{11ab}다<1") == "/"
+}
+
+test "dividing a word doesn't hide a disagreement about it" {
+  expect disputes("eat icecream<1:obj", "eat ice<3:compound cream<1:obl") == "icecream/cream"
+  expect disputes("don't<2:aux go", "do<3:aux n't<3:advmod go") == "/n't"
+
+  // No boundary among these five letters is shared, but the two heads of x are still apart.
+  expect disputes("ab cde<1 x<1", "a bcd<1 e<1 x<3") == "x/x"
+}
+
+test "different letters can't be compared" {
+  expect disputes("le<2 chat", "le<2 chien") fails DifferentLetters {
+    first_word: some("chat"),
+    second_word: some("chien"),
+  }
+
+  expect disputes("go", "go !<1") fails DifferentLetters {
+    first_word: none,
+    second_word: some("!"),
+  }
+
+  expect disputes("_ a<1", "a") fails DifferentLetters {
+    first_word: some("_"),
+    second_word: some("a"),
+  }
+}
+
+test "two drawings of one tree never disagree" (seed: u32) {
+  var rng = random.new(seed)
+  tree = random_tree(edit rng, random_words(edit rng))
+  first = read_sentences(scribble(edit rng, tree))[0]
+  second = read_sentences(scribble(edit rng, tree))[0]
+  expect compare(first, second).is_agreed()
+}
+
+// Every letter is different, so a word can be known by its letters alone.
+fn model(mine: Tree, theirs: Tree) -> List<Bool> {
+  List.filled_by(mine.words.size, word => {
+    (dependent, head, label) = arc_of(mine, word)
+    is_within = theirs.words.any(whole => whole.contains(dependent) and whole.contains(head))
+    is_drawn = List
+      .filled_by(theirs.words.size, other => arc_of(theirs, other))
+      .any(
+        arc => share_a_letter(arc.0, dependent) and share_a_letter(arc.1, head) and arc.2 == label
+      )
+    not is_within and not is_drawn
+  })
+}
+
+fn arc_of(tree: Tree, word: Size) -> (Text, Text, Text) {
+  parent = tree.parents[word] else return (tree.words[word], "^", "")
+  (tree.words[word], tree.words[parent.word], parent.label)
+}
+
+fn share_a_letter(a: Str, b: Str) -> Bool { a.chars.any(c => b.contains("{c}")) }
+
+test "any two divisions are compared as a slow model does" (seed: u32) {
+  var rng = random.new(seed)
+  first = random_tree(edit rng, random_division(edit rng, "abé猫cd"))
+  second = random_tree(edit rng, random_division(edit rng, "abé猫cd"))
+  comparison = compare(first, second)
+  expect comparison.first.is_disputed == model(first, second)
+  expect comparison.second.is_disputed == model(second, first)
+}
