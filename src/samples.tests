@@ -159,3 +159,14 @@ pub fn random_division(edit rng: Rng, letters: Str) -> List<Text> {
 
   words
 }
+
+pub fn arcs_of(tree: Tree) -> List<Arc> {
+  var arcs = List<Arc>()
+  for dependent, parent in tree.parents {
+    if parent is some(known) {
+      arcs.push(Arc { head: known.word, dependent, label: known.label })
+    }
+  }
+
+  arcs
+}
