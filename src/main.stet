@@ -1,20 +1,31 @@
 // The command line. This is the only module that reads or prints anything.
 import cli
 import io
+import printf
 import system
+import ./comparison { Comparison, compare }
 import ./reading { read_sentences }
+import ./report { report }
 import ./tree { Tree }
 import ./word_table { word_table }
 
 // Reads grammar arcs that are drawn above sentences.
 type Command =
   | table(file: cli.FileOrDash)  // check that the arcs form a tree, and list each word's head
+  // redraw the arcs that two files disagree about
+  | compare(a: cli.FileOrDash, b: cli.FileOrDash, Look)
+
+data Look {
+  ascii: Bool,  // draw with + - | v instead of box characters
+}
 
 Command is cli.Cli
 
 // Whatever stops a run, as a message for the user.
 type Trouble { message: Text }
 
+// These are diff's exit codes.
+const disagreement_code: u8 = 1
 const trouble_code: u8 = 2
 
 fn read_drawings(file: cli.FileOrDash) -> List<Tree> {
@@ -29,6 +40,33 @@ fn read_drawings(file: cli.FileOrDash) -> List<Tree> {
   }
 }
 
+fn compare_files(a: cli.FileOrDash, b: cli.FileOrDash) -> List<Comparison> {
+  if a.file() is none and b.file() is none {
+    fail Trouble { message: "only one file can be standard input" }
+  }
+
+  first = read_drawings(a)
+  second = read_drawings(b)
+  if first.size != second.size {
+    count = first.size.with_noun("sentence", "sentences")
+    fail Trouble { message: "{a.text()} has {count}, but {b.text()} has {second.size}" }
+  }
+
+  var comparisons = List<Comparison>()
+  for at, tree in first {
+    comparisons.push(compare(tree, second[at]) catch different {
+      words = "{a.text()} has {quoted(different.first_word)} where {b.text()} has {quoted(different.second_word)}"
+      fail Trouble { message: "sentence {at + 1} isn't spelled the same in both files: {words}" }
+    })
+  }
+
+  comparisons
+}
+
+fn quoted(word: Text?) -> Text {
+  if word is some(text) { "\"{text}\"" } else { "nothing" }
+}
+
 fn print(text: Str) {
   io.with_stdout(add => add(text)) catch e {
     fail Trouble { message: "the output is incomplete: {e.text()}" }
@@ -40,6 +78,12 @@ fn run(command: Command) -> u8 {
     :table(file) => {
       print(read_drawings(file).map(tree => word_table(tree)).join("\n"))
       0
+    }
+    :compare(a, b, look) => {
+      comparisons = compare_files(a, b)
+      names = [a, b].map(file => printf.replace_control_chars(file.text()))
+      print(report(names[0], names[1], comparisons, if look.ascii { :ascii } else { :box }))
+      if comparisons.all(comparison => comparison.is_agreed()) { 0 } else { disagreement_code }
     }
   }
 }

@@ -2,10 +2,12 @@
 import server/scenarios { CommandResult, run_command, start_command, write_file }
 
 const ana: [u8] = embed "../examples/ana.txt"
+const ben: [u8] = embed "../examples/ben.txt"
 
 fn with_tool(scene: fn()) {
   scenarios.run(main, autostart: false, () => {
     write_file("ana.txt", ana)
+    write_file("ben.txt", ben)
     scene()
   })
 }
@@ -42,6 +44,58 @@ test "a file that's refused prints no table at all" with scenarios {
     write_file("latin1", [u8(0xe9)])
     expect run_command("table latin1") == trouble("latin1: this isn't UTF-8 text")
     expect run_command("table gone") == trouble("gone: no such file or folder")
+  })
+}
+
+const ana_against_ben = """
+  A: ana.txt
+  B: ben.txt
+
+  Sentence 1
+  A has "didn't" where B has "did n't".
+
+  by  #  word        head  head word  label
+  B   3  n't            4  see        advmod
+  A   7  binoculars     5  man        nmod
+  B   8  binoculars     4  see        obl
+
+                      ┌───────B:obl────────┐
+          ┌─B:advmod─┐│       ┌──A:nmod───┐│
+          ▼          ││       │           ▼▼
+  I did~ n't         see the man with binoculars
+
+  Disagreements in 1 of 1 sentence.
+
+  """
+
+test "compare lists and redraws only the disagreements" with scenarios {
+  with_tool(() => {
+    expect run_command("compare ana.txt ben.txt")
+      == CommandResult { exit_code: 1, stdout: ana_against_ben }
+    expect run_command("compare ana.txt ben.txt --ascii").stdout.contains("+-B:advmod-+|")
+  })
+}
+
+test "a difference of division alone is listed, but isn't a disagreement" with scenarios {
+  with_tool(() => {
+    write_file("whole", "Yes\n===\ncannot\n")
+    expect run_command("compare whole -", input: "Yes\n===\n+neg+\n|   v\ncan not\n")
+      == CommandResult {
+        stdout: "A: whole\nB: -\n\nSentence 2\nA has \"cannot\" where B has \"can not\".\n\n"
+          + "No disagreements in 2 sentences.\n",
+      }
+  })
+}
+
+test "files with different sentences aren't compared" with scenarios {
+  with_tool(() => {
+    write_file("one", "I\n")
+    write_file("two", "I\n===\nI\n")
+    expect run_command("compare one two") == trouble("one has 1 sentence, but two has 2")
+    expect run_command("compare one ana.txt") == trouble(
+      "sentence 1 isn't spelled the same in both files: one has nothing where ana.txt has \"didn't\""
+    )
+    expect run_command("compare - -") == trouble("only one file can be standard input")
   })
 }
 
