@@ -1,6 +1,7 @@
 // Draws arcs above words, in the notation that the program reads.
 import unicode
 import ./layout { Layout, Line, left_word, right_word }
+import ./line_breaks { break_lines }
 import ./packing { Reach, pack }
 import ./tree { Arc }
 
@@ -10,38 +11,58 @@ pub table Style | dash: Str | upright: Str | left_corner: Str | right_corner: St
 }
 
 // The arcs needn't form a tree.
-pub fn draw(words: [Text], take arcs: List<Arc>, style: Style) -> Text {
+pub fn draw(words: [Text], take arcs: List<Arc>, style: Style, width: Int) -> Text {
   layout = Layout(words, arcs)
-  draw_line(layout, layout.line(0, words.size), style)
+  draw_lines(layout, break_lines(layout, width), style)
 }
 
-// `left` and `right` are the columns of its stems.
-type Bar { arc: Size, row: Size, left: Int = 0, right: Int = 0 }
+fn draw_lines(layout: Layout, lines: [Line], style: Style) -> Text {
+  var tags = Map<Size, Text>(), drawings = List<Text>()
+  for line in lines {
+    var bars = assign_rows(layout, line)
+    place_stems(edit bars, layout, line)
+    bars.sort_by(bar => -bar.row)
+    for edit bar in bars {
+      if bar.right is none { tags[bar.arc] = "[{tags.size + 1}]" }
+      if bar.left is none or bar.right is none { bar.tag = tags[bar.arc] }
+    }
 
-fn draw_line(layout: Layout, line: Line, style: Style) -> Text {
-  var bars = assign_rows(layout, line)
-  place_stems(edit bars, layout, line)
+    drawings.push(arc_rows(layout, line, bars, style) + words_row(layout, line))
+  }
+
+  drawings.join("\n")
+}
+
+// `left` and `right` are the columns of its stems. On a side that has none, it runs to the edge of
+// the line and ends in its tag.
+type Bar { arc: Size, row: Size, left: Int? = none, right: Int? = none, tag: Text = "" }
+
+fn Bar.arrow_column(self, arc: Arc) -> Int? {
+  if arc.dependent < arc.head { @left } else { @right }
+}
+
+// `bars` is in order from the top down.
+fn arc_rows(layout: Layout, line: Line, bars: [Bar], style: Style) -> Text {
+  if bars.is_empty() { return "" }
 
   // Each row starts as a copy of the stems that hang from the rows above it.
-  var drawing = "", stems = List<Str>.filled(line.width(), " ")
-  top_down = bars.sorted_by(bar => -bar.row)
-  for row in top_down.chunks_by(bar => bar.row) {
+  var drawing = "", stems = List<Str>.filled(line.width(layout), " ")
+  for row in bars.chunks_by(bar => bar.row) {
     var cells = copy stems
     for bar in row {
-      paint_bar(edit cells, bar, layout.arcs[bar.arc].label, style)
-      for column in [bar.left, bar.right] { stems[column] = style.upright }
+      paint_bar(edit cells, bar, layout.arcs[bar.arc], style)
+      if bar.left is some(column) { stems[column] = style.upright }
+      if bar.right is some(column) { stems[column] = style.upright }
     }
 
     drawing.add("{cells.join("").trim_end()}\n")
   }
 
   for bar in bars {
-    arc = layout.arcs[bar.arc]
-    stems[if arc.dependent < arc.head { bar.left } else { bar.right }] = style.arrowhead
+    if bar.arrow_column(layout.arcs[bar.arc]) is some(column) { stems[column] = style.arrowhead }
   }
 
-  if not bars.is_empty() { drawing.add("{stems.join("").trim_end()}\n") }
-  drawing + words_row(layout, line)
+  drawing + "{stems.join("").trim_end()}\n"
 }
 
 fn assign_rows(layout: Layout, line: Line) -> List<Bar> {
@@ -51,8 +72,12 @@ fn assign_rows(layout: Layout, line: Line) -> List<Bar> {
   List.filled_by(ordered.size, at => Bar { arc: ordered[at], row: rows[at] })
 }
 
+// Gap 0 is the margin before the line's first word, and there's another after its last.
 fn reach(arc: Arc, line: Line) -> Reach {
-  Reach { start: left_word(arc) - line.start, end: right_word(arc) - line.start }
+  Reach {
+    start: max(left_word(arc) + 1, line.start) - line.start,
+    end: min(right_word(arc), line.end) + 1 - line.start,
+  }
 }
 
 // On each word, the bars from the left end before those to the right begin, and the highest stems
@@ -74,14 +99,21 @@ fn place_stems(edit bars: List<Bar>, layout: Layout, line: Line) {
   }
 }
 
-// The label goes in the middle of the longest stretch that no stem crosses.
-fn paint_bar(edit cells: List<Str>, bar: Bar, label: Str, style: Style) {
-  from label
+// The label goes on the line that has the arrowhead, in the longest stretch that no stem crosses.
+fn paint_bar(edit cells: List<Str>, bar: Bar, arc: Arc, style: Style) {
+  from bar, arc
 
-  cells[bar.left] = style.left_corner
-  cells[bar.right] = style.right_corner
+  start = if bar.left is some(column) { column + 1 } else { bar.tag.size }
+  end = bar.right else cells.size - bar.tag.size
+  paint_text(
+    edit cells,
+    bar.left else 0,
+    if bar.left is none { bar.tag[..] } else { style.left_corner },
+  )
+  paint_text(edit cells, end, if bar.right is none { bar.tag[..] } else { style.right_corner })
+
   var run = 0, longest = 0, longest_end = 0
-  for column in bar.left + 1..bar.right {
+  for column in start..end {
     run = if cells[column] == " " { run + 1 } else { 0 }
     if run > 0 { cells[column] = style.dash }
     if run > longest {
@@ -90,9 +122,10 @@ fn paint_bar(edit cells: List<Str>, bar: Bar, label: Str, style: Style) {
     }
   }
 
-  width = unicode.display_width(label)
+  if bar.arrow_column(arc) is none { return }
+  width = unicode.display_width(arc.label)
   if longest < width + 2 { panic("the layout leaves room for each label") }
-  paint_text(edit cells, longest_end - (longest + width + 1) / 2, label)
+  paint_text(edit cells, longest_end - (longest + width + 1) / 2, arc.label)
 }
 
 fn paint_text(edit cells: List<Str>, start: Int, text: Str) {

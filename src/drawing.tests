@@ -4,7 +4,7 @@ import ./samples { arcs_of, parse_tree, random_tree, random_words }
 
 test "arcs nest and cross, and a short word has room for its stems" {
   tree = parse_tree("A<2:det hearing<4:nsubj is<4:aux set on<6:case it<2:nmod now<4:obl")
-  expect draw(tree.words, arcs_of(tree), :box) == """
+  expect draw(tree.words, arcs_of(tree), :box, 80) == """
            ┌───────────nmod───────────┐
            │┌────nsubj─────┐┌───obl───│─────┐
     ┌─det─┐││       ┌─aux─┐││ ┌─case─┐│     │
@@ -14,10 +14,64 @@ test "arcs nest and cross, and a short word has room for its stems" {
     """
 }
 
-test "what's drawn reads back as the same tree" (seed: u32, style: Style) {
+type Width = Int where 1 <= it <= 100
+
+test "what's drawn reads back as the same tree" (seed: u32, style: Style, width: Width) {
   var rng = random.new(seed)
   tree = random_tree(edit rng, random_words(edit rng))
-  read_back = read_sentences(draw(tree.words, arcs_of(tree), style))
+  read_back = read_sentences(draw(tree.words, arcs_of(tree), style, width))
   expect read_back.size == 1 and read_back[0].words == tree.words
   expect read_back[0].parents == tree.parents
+}
+
+test "an arc that leaves its line is tagged, and skips the lines that it only passes" {
+  tree = parse_tree("Take the<3:det rubbish<1:obj out<1:prt")
+  expect draw(tree.words, arcs_of(tree), :ascii, 16) == """
+     +--[1]
+     |+-[2]
+     ||
+    Take
+
+    [2]--obj---+
+        +-det-+|
+        v     |v
+       the  rubbish
+
+    [1]-prt-+
+            v
+           out
+
+    """
+}
+
+fn widest_row(drawing: Str) -> Int {
+  drawing.lines().map(row => unicode.display_width(row)).max() else 0
+}
+
+test "no other line breaks would fit in fewer rows" (seed: u32, width: Width) {
+  var rng = random.new(seed)
+  tree = random_tree(edit rng, random_words(edit rng).first_items(6))
+
+  // As in a comparison, only some arcs are drawn.
+  var arcs = List<Arc>()
+  for arc in arcs_of(tree) {
+    if rng.chance(0.7) { arcs.push(arc) }
+  }
+
+  drawing = draw(tree.words, arcs, :ascii, width)
+  layout = Layout(tree.words, arcs)
+  for breaks in 0..1 << (tree.words.size - 1) {
+    var lines = List<Line>(), start = 0
+    for end in 1..=tree.words.size {
+      if end == tree.words.size or (breaks >> (end - 1)) % 2 == 1 {
+        lines.push(layout.line(start, end))
+        start = end
+      }
+    }
+
+    other = draw_lines(layout, lines, :ascii)
+    if widest_row(other) <= width {
+      expect widest_row(drawing) <= width and drawing.lines().size <= other.lines().size
+    }
+  }
 }

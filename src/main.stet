@@ -15,8 +15,11 @@ type Command =
   // redraw the arcs that two files disagree about
   | compare(a: cli.FileOrDash, b: cli.FileOrDash, Look)
 
+type Width = Int where it >= 1
+
 data Look {
-  ascii: Bool,  // draw with + - | v instead of box characters
+  width: Width = 80,  // break drawings into lines of this many columns
+  ascii: Bool,        // draw with + - | v instead of box characters
 }
 
 Command is cli.Cli
@@ -82,7 +85,9 @@ fn run(command: Command) -> u8 {
     :compare(a, b, look) => {
       comparisons = compare_files(a, b)
       names = [a, b].map(file => printf.replace_control_chars(file.text()))
-      print(report(names[0], names[1], comparisons, if look.ascii { :ascii } else { :box }))
+      print(
+        report(names[0], names[1], comparisons, if look.ascii { :ascii } else { :box }, look.width)
+      )
       if comparisons.all(comparison => comparison.is_agreed()) { 0 } else { disagreement_code }
     }
   }

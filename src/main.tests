@@ -73,6 +73,8 @@ test "compare lists and redraws only the disagreements" with scenarios {
     expect run_command("compare ana.txt ben.txt")
       == CommandResult { exit_code: 1, stdout: ana_against_ben }
     expect run_command("compare ana.txt ben.txt --ascii").stdout.contains("+-B:advmod-+|")
+    expect run_command("compare ana.txt ben.txt --width 30").stdout.contains("─[1]\n")
+    expect run_command("compare ana.txt ben.txt --width 0").exit_code == 2
   })
 }
 

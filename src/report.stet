@@ -5,7 +5,13 @@ import ./disagreements { Piece, cut_into_pieces, disputed_arcs }
 import ./drawing { Style, draw }
 import ./word_table { alignments, headings, word_row }
 
-pub fn report(first_name: Str, second_name: Str, comparisons: [Comparison], style: Style) -> Text {
+pub fn report(
+  first_name: Str,
+  second_name: Str,
+  comparisons: [Comparison],
+  style: Style,
+  width: Int,
+) -> Text {
   var paragraphs: List<Text> = ["A: {first_name}\nB: {second_name}\n"]
   for at, comparison in comparisons {
     pieces = cut_into_pieces(comparison)
@@ -16,7 +22,7 @@ pub fn report(first_name: Str, second_name: Str, comparisons: [Comparison], styl
     if not comparison.is_agreed() {
       paragraphs.push(dispute_table(comparison))
       paragraphs.push(
-        draw(pieces.map(piece => piece.shown()), disputed_arcs(comparison, pieces), style)
+        draw(pieces.map(piece => piece.shown()), disputed_arcs(comparison, pieces), style, width)
       )
     }
   }
