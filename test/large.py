@@ -1,0 +1,47 @@
+#!/usr/bin/env python3
+"""Runs the built program on inputs far larger than anyone would draw by hand."""
+import os
+import subprocess
+
+
+def run(*arguments, code):
+    done = subprocess.run([os.environ["PROGRAM"], *arguments], capture_output=True, text=True)
+    assert done.returncode == code, (arguments, done.returncode, done.stderr)
+    return done.stdout.splitlines()
+
+
+def many_sentences(label):
+    return f"+-{label}-+\nv   |\nx   y\n===\n" * 50_000
+
+
+def chain(label):
+    """One sentence of 50,000 lines, in which each word depends on the next."""
+    middle = f"[1]+ +-{label}-[1]\n   | v\n   mid\n\n"
+    return f"+-{label}-[1]\nv\nfirst\n\n" + middle * 49_998 + "[1]+\n   |\n   last\n"
+
+
+def fan(label, count=1_000):
+    """One word with 1,000 dependents, so that its arcs nest 1,000 deep."""
+    rows = [
+        "|" * row + f"+-{label}" + "-" * (count - row + 2 * (count - row - 1)) + "+" + " |" * row
+        for row in range(count)
+    ]
+    feet = "|" * count + "   " + "v " * count
+    words = "h".ljust(count + 3) + "d " * count
+    return "\n".join(rows + [feet, words])
+
+
+for make, table_lines, disputed_arcs in [
+    (many_sentences, 4 * 50_000 - 1, 50_000),
+    (chain, 50_001, 49_999),
+    (fan, 1_002, 1_000),
+]:
+    for label in "ab":
+        with open(label, "w") as file:
+            file.write(make(label))
+
+    assert len(run("table", "a", code=0)) == table_lines
+    assert run("compare", "a", "a", code=0)[-1].startswith("No disagreements")
+    for width in ["80", "2000", "9223372036854775807"]:
+        report = run("compare", "a", "b", "--width", width, code=1)
+        assert sum(line.count("A:a B:b") for line in report) == disputed_arcs
