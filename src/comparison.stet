@@ -20,6 +20,19 @@ pub fn compare(first: Tree, second: Tree) -> Comparison {
     }
   }
 
+  // Two drawings of one tree always agree, and two trees over the same words never do.
+  claim if first.words == second.words {
+    succeeds and result.is_agreed() == (first.parents == second.parents)
+  }
+
+  // With any words, each side is judged against the other.
+  claim if succeeds {
+    identical(result.first.analysis.tree, first)
+      and identical(result.second.analysis.tree, second)
+      and is_judged(result.first, result.second)
+      and is_judged(result.second, result.first)
+  }
+
   a = Analysis(first)
   b = Analysis(second)
   if a.letters != b.letters { fail first_difference(a, b) }
@@ -27,6 +40,12 @@ pub fn compare(first: Tree, second: Tree) -> Comparison {
   Comparison {
     first: Side { analysis: a, is_disputed: find_disputed(a, b) },
     second: Side { analysis: b, is_disputed: find_disputed(b, a) },
+  }
+}
+
+spec fn is_judged(side: Side, other: Side) -> Bool {
+  side.is_disputed.size == side.analysis.spans.size and every word in 0..side.is_disputed.size {
+    side.is_disputed[word] == is_disputed(side.analysis, word, other.analysis)
   }
 }
 
