@@ -58,8 +58,11 @@ fn compare_files(a: cli.FileOrDash, b: cli.FileOrDash) -> List<Comparison> {
   var comparisons = List<Comparison>()
   for at, tree in first {
     comparisons.push(compare(tree, second[at]) catch different {
-      words = "{a.text()} has {quoted(different.first_word)} where {b.text()} has {quoted(different.second_word)}"
-      fail Trouble { message: "sentence {at + 1} isn't spelled the same in both files: {words}" }
+      fail Trouble {
+        message: "sentence {at + 1} isn't spelled the same in both files: "
+          + "{a.text()} has {quoted(different.first_word)} "
+          + "where {b.text()} has {quoted(different.second_word)}",
+      }
     })
   }
 
