@@ -17,3 +17,23 @@
 4. A real disagreement is never hidden, even where we divided the words differently.
 5. The redrawing shows every disputed arc and no other, in as few rows as possible.
 6. A drawing that can't be traced is refused with its line and column, and is never guessed at.
+
+## Other rules
+- A run stops at the first refusal, and then prints nothing on standard output.
+- A refusal's column counts columns on the screen, from 1.
+- Every arc needs a label. It may have single spaces and hyphens inside it, but no `+ | [ ]`.
+- A label that's repeated on several parts of one arc has to be the same on each.
+- A tag can be used again once its arc has been picked up, even on the same line.
+- Rounded corners, en and em dashes, and `V ▾ ↓` are read too. Branches such as `┬` are refused.
+- A stem over a space belongs to a word only if the stems that it touches stand on just that word.
+- Case matters in words and labels. How an accent was typed doesn't.
+- Invisible characters take no column, don't divide words and aren't letters in a comparison.
+  Control characters are refused.
+- Columns follow the order of the file, so a right-to-left script is read in its logical order.
+- Words that start with `#`, or a lone `===`, have to be indented to be read as words.
+- The table gives the root the head 0 and the label `root`.
+- A disputed root is listed but not drawn, as it isn't an arc and would cost a row.
+- Two arcs that differ only in their labels are redrawn as one, with both labels.
+- A redrawing has the whole sentence. It's wider than `--width` only where one word, with its stems,
+  label and tags, needs more. Tables aren't wrapped.
+- Fewer rows win over looks, so where arcs cross, a shorter one may be redrawn above a longer one.
