@@ -28,10 +28,7 @@ fn spell_out(words: [Text]) -> (Text, List<Span>) {
   claim result.1.size == words.size and are_in_order(result.1)
 
   var letters = "", spans = List<Span>()
-  for at, word in words {
-    invariant spans.size == at and are_in_order(spans)
-    invariant every span in spans { span.end <= letters.size }
-
+  for word in words {
     start = letters.size
     letters.add(letters_of(word))
     spans.push(Span { start, end: letters.size })

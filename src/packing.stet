@@ -75,6 +75,8 @@ fn sweep(bars: [Reach], wishes: [Size], first_height: Size) -> (Packing, List<Si
   var latest = List<Size?>.filled(first_height, none)  // This has the last bar put in each row.
   for at, bar in bars {
     invariant fits(bars[..at], rows, latest.size)
+
+    // Each row that's been added was forced by a crowd, which is why no packing has fewer.
     invariant is_crowd(bars, crowd) and latest.size == max(first_height, crowd.size)
     invariant every row, last in latest {
       if last is some(other) { other < at and rows[other] == row }

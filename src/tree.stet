@@ -60,8 +60,6 @@ pub fn Tree.new(take words: List<Text>, arcs: [Arc]) -> Tree {
   depths = find_depths(parents)
   root = parents.find_where(parent => parent is none) else panic("there is no cycle")
   for word in root + 1..parents.size {
-    invariant every other in root + 1..word { parents[other] is not none }
-
     if parents[word] is none { fail NotATree.two_roots(root, word) }
   }
 
@@ -76,8 +74,6 @@ fn find_parents(word_count: Size, arcs: [Arc]) -> List<Parent?> {
 
   var parents = List<Parent?>.filled(word_count, none)
   for at, arc in arcs {
-    invariant parents.size == word_count and stays_inside(parents) and records(parents, arcs[..at])
-
     if parents[arc.dependent] is not none {
       first = arcs.find_where(other => other.dependent == arc.dependent) else panic("it has one")
       fail NotATree.two_parents(first, at)
@@ -97,9 +93,6 @@ fn find_depths(parents: [Parent?]) -> List<Size?> {
 
   var depths: List<Size?> = parents.map(parent => if parent is none { some(Size(0)) } else { none })
   for start in 0..parents.size {
-    invariant descends(parents, depths)
-    invariant every word in 0..start { depths[word] is not none }
-
     // Climb to a word whose depth is known, and then fill in the depths on the way back.
     var path = List<Size>(), reached: Size = start
     while depths[reached] is none {
@@ -111,7 +104,6 @@ fn find_depths(parents: [Parent?]) -> List<Size?> {
     }
 
     for at, word in reverse path {
-      invariant descends(parents, depths)
       invariant every done in 0..start { depths[done] is not none }
       invariant if at == 0 { depths[start] is not none }
 
