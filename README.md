@@ -78,14 +78,16 @@ Proved, for every call that returns:
   ancestor. The tree has just the arcs that were traced.
 - Two trees over the same words agree exactly when each word has the same head and label. A tree
   holds nothing about heights or line widths.
-- With different words, an arc is disputed exactly by the rule above, given where each word lies
-  among the letters. Finding where it lies is only tested.
+- However the rest was divided, a word that both kept whole is disputed exactly when its labels
+  differ, its two heads share no letter, or only one person made it the root. Finding where each
+  word lies among the letters is only tested.
 - The bars that are packed for one line never run into each other, and no packing has fewer rows.
 
 Only tested:
 - Tracing. Random trees, drawn with random crossings, heights and line breaks, are read back with
   no ends exchanged. Damaged drawings don't crash it.
 - That no tree is refused, for every tree of up to five words.
+- The rule for words that were divided differently, against a slow model.
 - That the redrawing has just the disputed arcs, and can be traced back to them.
 - That no other line breaks take fewer rows, with the spacing that the program uses.
 - The tables, messages and exit codes, and inputs of 50,000 words or 1,000 nested arcs.
