@@ -49,7 +49,14 @@ spec fn is_judged(side: Side, other: Side) -> Bool {
   }
 }
 
+pub spec fn has_dispute(comparison: Comparison) -> Bool {
+  (any is_disputed in comparison.first.is_disputed { is_disputed })
+    or any is_disputed in comparison.second.is_disputed { is_disputed }
+}
+
 pub fn Comparison.is_agreed(self) -> Bool {
+  claim result == not has_dispute(self)
+
   not @first.is_disputed.has(true) and not @second.is_disputed.has(true)
 }
 

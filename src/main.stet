@@ -3,7 +3,7 @@ import cli
 import io
 import printf
 import system
-import ./comparison { Comparison, compare }
+import ./comparison { Comparison, compare, has_dispute }
 import ./reading { read_sentences }
 import ./report { report }
 import ./tree { Tree }
@@ -80,6 +80,12 @@ fn print(text: Str) {
 }
 
 fn run(command: Command) -> u8 {
+  // A comparison ends with 1 if any word of any sentence is disputed, and otherwise with 0.
+  claim if succeeds and command is :compare(_, _, _) {
+    last compare_files returned comparisons
+      and result == if any comparison in comparisons { has_dispute(comparison) } { 1 } else { 0 }
+  }
+
   match command {
     :table(file) => {
       print(read_drawings(file).map(tree => word_table(tree)).join("\n"))

@@ -89,6 +89,31 @@ test "a difference of division alone is listed, but isn't a disagreement" with s
   })
 }
 
+// A file with one sentence of two words for each of `labels`.
+fn sentences_with(labels: [Str]) -> Text {
+  labels.map(label => "+{label}+\nv |\nx y\n").join("===\n")
+}
+
+test "one disputed sentence is enough for exit code 1, and only those are counted" with scenarios {
+  labels = [each("a", "b"), each("a", "b"), each("a", "b")]
+  disputed = labels.count(label => label == "b")
+  with_tool(() => {
+    write_file("first", sentences_with(["a", "a", "a"]))
+    write_file("second", sentences_with(labels))
+    outcome = run_command("compare first second")
+    expect (outcome.exit_code, outcome.stdout.lines().last() else "") == match disputed {
+      0 => (0, "No disagreements in 3 sentences.")
+      1 => (1, "Disagreements in 1 of 3 sentences.")
+      2 => (1, "Disagreements in 2 of 3 sentences.")
+      else => (1, "Disagreements in 3 of 3 sentences.")
+    }
+
+    for at, label in labels {
+      expect outcome.stdout.contains("Sentence {at + 1}\n") == (label == "b")
+    }
+  })
+}
+
 test "files with different sentences aren't compared" with scenarios {
   with_tool(() => {
     write_file("one", "I\n")
