@@ -1,6 +1,7 @@
 import random
 import ./reading { read_sentences }
 import ./samples { parse_tree, random_division, random_tree, random_words, scribble }
+import ./slow_comparison { slow_disputes }
 
 // Lists the words whose parents are disputed, on each side.
 fn disputes(first: Str, second: Str) -> Text {
@@ -67,32 +68,11 @@ test "two drawings of one tree never disagree" (seed: u32) {
   expect compare(first, second).is_agreed()
 }
 
-// Every letter is different, so a word can be known by its letters alone.
-fn model(mine: Tree, theirs: Tree) -> List<Bool> {
-  List.filled_by(mine.words.size, word => {
-    (dependent, head, label) = arc_of(mine, word)
-    is_within = theirs.words.any(whole => whole.contains(dependent) and whole.contains(head))
-    is_drawn = List
-      .filled_by(theirs.words.size, other => arc_of(theirs, other))
-      .any(
-        arc => share_a_letter(arc.0, dependent) and share_a_letter(arc.1, head) and arc.2 == label
-      )
-    not is_within and not is_drawn
-  })
-}
-
-fn arc_of(tree: Tree, word: Size) -> (Text, Text, Text) {
-  parent = tree.parents[word] else return (tree.words[word], "^", "")
-  (tree.words[word], tree.words[parent.word], parent.label)
-}
-
-fn share_a_letter(a: Str, b: Str) -> Bool { a.chars.any(c => b.contains("{c}")) }
-
 test "any two divisions are compared as a slow model does" (seed: u32) {
   var rng = random.new(seed)
   first = random_tree(edit rng, random_division(edit rng, "abé猫cd"))
   second = random_tree(edit rng, random_division(edit rng, "abé猫cd"))
   comparison = compare(first, second)
-  expect comparison.first.is_disputed == model(first, second)
-  expect comparison.second.is_disputed == model(second, first)
+  expect comparison.first.is_disputed == slow_disputes(first, second)
+  expect comparison.second.is_disputed == slow_disputes(second, first)
 }

@@ -1,5 +1,8 @@
 // These tests run the real main on a simulated machine.
+import random
 import server/scenarios { CommandResult, run_command, start_command, write_file }
+import ./samples { random_division, random_tree, random_words, scribble }
+import ./slow_comparison { slow_disputes }
 
 const ana: [u8] = embed "../examples/ana.txt"
 const ben: [u8] = embed "../examples/ben.txt"
@@ -131,5 +134,97 @@ test "a reader that goes away ends the tool with 141" with scenarios {
     process = start_command("table ana.txt")
     process.close_output()
     expect process.wait_for_exit(1m) == 141
+  })
+}
+
+test "a disputed root is listed, though it isn't drawn" with scenarios {
+  with_tool(() => {
+    write_file("first", "+a+\nv |\nx y\n")
+    write_file("second", "+a+\n| v\nx y\n")
+    expect run_command("compare first second").stdout.contains("""
+      by  #  word  head  head word  label
+      A   1  x        2  y          a
+      B   1  x        0  -          root
+      A   2  y        0  -          root
+      B   2  y        1  x          a
+      """)
+  })
+}
+
+fn write_drawings(edit rng: random.Rng, name: Str, trees: [Tree]) {
+  write_file(name, trees.map(tree => scribble(edit rng, tree)).join("===\n"))
+}
+
+// The lines that aren't empty, without the padding that lines up a table.
+fn unpadded_lines(output: Str) -> List<Text> {
+  output.lines().filter(line => line != "").map(line => line.words().list().join(" "))
+}
+
+fn expected_row(tree: Tree, word: Size) -> Text {
+  parent = tree.parents[word] else return "{word + 1} {tree.words[word]} 0 - root"
+  "{word + 1} {tree.words[word]} {parent.word + 1} {tree.words[parent.word]} {parent.label}"
+}
+
+test "every arc that's drawn is in the table, between its own words" (seed: u32) with scenarios {
+  var rng = random.new(seed)
+  trees = List.filled_by(3, _ => random_tree(edit rng, random_words(edit rng)))
+  var expected = List<Text>()
+  for tree in trees {
+    expected.push("# word head head word label")
+    for word in 0..tree.words.size { expected.push(expected_row(tree, word)) }
+  }
+
+  with_tool(() => {
+    write_drawings(edit rng, "trees", trees)
+    expect unpadded_lines(run_command("table trees").stdout) == expected
+  })
+}
+
+const letters = "a-é猫B."
+
+// The rows that a sentence's table of disputes should have, in the order of their first letters.
+fn expected_disputes(first: Tree, second: Tree) -> List<Text> {
+  var rows = List<Text>()
+  for letter in letters.chars {
+    for (name, mine, theirs) in [("A", first, second), ("B", second, first)] {
+      word = mine.words.find_where(text => text.starts_with("{letter}")) else continue
+      if slow_disputes(mine, theirs)[word] { rows.push("{name} {expected_row(mine, word)}") }
+    }
+  }
+
+  rows
+}
+
+test "the report lists every disputed word of every sentence, and no other" (seed: u32)
+    with scenarios {
+  var rng = random.new(seed)
+  first = List.filled_by(3, _ => random_tree(edit rng, random_division(edit rng, letters)))
+  second = first.map(tree => if rng.chance(0.5) {
+    tree
+  } else {
+    random_tree(edit rng, random_division(edit rng, letters))
+  })
+
+  with_tool(() => {
+    write_drawings(edit rng, "first", first)
+    write_drawings(edit rng, "second", second)
+    outcome = run_command("compare first second")
+    sections = outcome.stdout.split_text("\nSentence ").list()
+    var disputed = 0
+    for at in 0..3 {
+      rows = expected_disputes(first[at], second[at])
+      section = sections.first_where(text => text.starts_with("{at + 1}\n")) else ""
+      table = section.split_text("\n\n").first_where(text => text.starts_with("by ")) else "by"
+      expect unpadded_lines(table)[1..] == rows
+      expect section.contains("A has ") == (first[at].words != second[at].words)
+      if not rows.is_empty() { disputed += 1 }
+    }
+
+    expect (outcome.exit_code, outcome.stdout.lines().last() else "")
+      == if disputed == 0 {
+        (0, "No disagreements in 3 sentences.")
+      } else {
+        (1, "Disagreements in {disputed} of 3 sentences.")
+      }
   })
 }

@@ -1,9 +1,9 @@
 // Words the comparison of two files.
 import unicode
-import ./comparison { Comparison }
+import ./comparison { Comparison, Side }
 import ./disagreements { Piece, cut_into_pieces, disputed_arcs }
 import ./drawing { Style, draw }
-import ./word_table { alignments, headings, word_row }
+import ./word_table { alignments, headings, is_row_of, word_row }
 
 pub fn report(
   first_name: Str,
@@ -55,19 +55,53 @@ fn describe_divisions(comparison: Comparison, pieces: [Piece]) -> Text {
   lines
 }
 
-// Lists both sides' disputed words, in the order of the sentence.
 fn dispute_table(comparison: Comparison) -> Text {
-  var entries = List<(Size, List<Text>)>()
-  for (name, side) in [("A", comparison.first), ("B", comparison.second)] {
-    for word, span in side.analysis.spans {
-      if side.is_disputed[word] {
-        entries.push((span.start, with_first(name, word_row(side.analysis.tree, word))))
+  rows = with_first(with_first("by", headings), dispute_rows(comparison))
+  unicode.format_table(rows, with_first(:left, alignments))
+}
+
+// Each of the side's disputed words has a row, even a root, which no drawing would show.
+spec fn lists(rows: [List<Text>], name: Str, side: Side) -> Bool {
+  every word in 0..side.analysis.spans.size {
+    if side.is_disputed.get(word) == true {
+      any row in rows {
+        row.size > 0 and row[0] == name and is_row_of(row[1..], side.analysis.tree, word)
       }
     }
   }
+}
 
-  rows = entries.sorted_by(entry => entry.0).map(entry => entry.1)
-  unicode.format_table(with_first(with_first("by", headings), rows), with_first(:left, alignments))
+spec fn dispute_count(side: Side) -> Int {
+  range_list(0, side.analysis.spans.size).count(word => side.is_disputed.get(word) == true)
+}
+
+// Lists both sides' disputed words, in the order of the sentence.
+fn dispute_rows(comparison: Comparison) -> List<List<Text>> {
+  claim lists(result, "A", comparison.first) and lists(result, "B", comparison.second)
+  claim result.size == dispute_count(comparison.first) + dispute_count(comparison.second)
+
+  entries = entries_for("A", comparison.first) + entries_for("B", comparison.second)
+  entries.sorted_by(entry => entry.start).map(entry => entry.row)
+}
+
+// A row of the table, and where its word starts among the letters.
+data Entry { start: Size, row: List<Text> }
+
+fn entries_for(name: Str, side: Side) -> List<Entry> {
+  claim lists(result.map(entry => entry.row), name, side)
+  claim result.size == dispute_count(side)
+
+  var entries = List<Entry>()
+  for word, span in side.analysis.spans {
+    if side.is_disputed[word] {
+      entries.push(Entry {
+        start: span.start,
+        row: with_first(name, word_row(side.analysis.tree, word)),
+      })
+    }
+  }
+
+  entries
 }
 
 fn with_first<T>(take first: T, take rest: List<T>) -> List<T> {
