@@ -1,6 +1,6 @@
 // Decides which arcs two annotators disagree about. It sees only trees, so it can't be swayed by
 // how they were drawn.
-import ./analysis { Analysis, Span }
+import ./analysis { Analysis, Span, spelling }
 import ./tree { Tree }
 
 // One annotator's analysis, and for each of its words, whether the other disputes its parent.
@@ -12,6 +12,9 @@ pub data Comparison { first: Side, second: Side }
 pub data DifferentLetters { first_word: Text?, second_word: Text? }
 
 pub fn compare(first: Tree, second: Tree) -> Comparison {
+  // Different sentences are never compared as one, and no division of one sentence is refused.
+  claim succeeds == (spelling(first.words) == spelling(second.words))
+
   // With the same words, a word is disputed exactly when its head or its label differs.
   claim if first.words == second.words {
     succeeds and every word in 0..first.words.size {

@@ -60,6 +60,15 @@ test "different letters can't be compared" {
   }
 }
 
+test "punctuation, digits, case and accents all make a different sentence" {
+  other = each("a-b", "a.b", "a'b", "a,b", "a1b", "a~b", "a\u{2011}b", "aB", "áb", "ａb", "ba")
+  expect disputes("ab", other) fails DifferentLetters { first_word: some("ab"), .. }
+}
+
+test "an underscore, an invisible character or the way that an accent was typed doesn't" {
+  expect disputes("\u{e9}b", each("\u{e9}_b", "_\u{e9}b_", "\u{e9}\u{200d}b", "e\u{301}b")) == "/"
+}
+
 test "two drawings of one tree never disagree" (seed: u32) {
   var rng = random.new(seed)
   tree = random_tree(edit rng, random_words(edit rng))
