@@ -2,6 +2,8 @@
 //
 // An arc is a level bar, with a stem that hangs straight down from each corner. Nothing else may
 // turn, so a crossing leaves no choice to make, and an arc's ends are the columns of its corners.
+part bars_spec
+
 import ./cells { Row }
 import ./marks { is_arrowhead, mark_at, mark_of }
 import ./refusal { Place }
@@ -22,15 +24,43 @@ pub type Canopy {
 
 const root_mark = "root"
 
-pub fn Canopy.new() -> Canopy { Canopy {} }
+fn Canopy.new() -> Canopy { Canopy {} }
 
-pub fn Canopy.add_row(edit self, row: Row, below: Row) {
+// The last of `rows` is the row of feet, which only a root mark looks at.
+pub fn read_canopy(rows: [Row]) -> Canopy {
+  require rows.size > 0
+  claim if succeeds { is_canopy_of(rows[..rows.size - 1], result) }
+
+  // However the bars cross, each foot leads up to just one corner or root mark.
+  claim if succeeds { has_own_stems(result) }
+
+  var canopy = Canopy()
+  for at in 0..rows.size - 1 {
+    invariant is_canopy_of(rows[..at], canopy)
+
+    canopy.add_row(rows[at], rows[at + 1])
+  }
+
+  canopy
+}
+
+fn Canopy.add_row(edit self, row: Row, below: Row) {
+  claim if succeeds { follows_row(old self, row, self) }
+  claim if succeeds and has_own_stems(old self) { has_own_stems(self) }
+
   for stem in @stems {
     if stem >= row.cells.size { fail row.refusal(stem, :broken_stem) }
   }
 
+  prove every stem: Size {
+    if @stems.has(stem) { stem < row.cells.size }
+  }
+
   var column: Size = 0
   while column < row.cells.size {
+    invariant is_read_up_to(old self, row, self, column)
+    invariant if has_own_stems(old self) { has_own_stems(self) }
+
     mark = mark_at(row, column)
     has_stem = @stems.has(column)
     match mark {
@@ -56,6 +86,14 @@ fn is_root_mark(row: Row, start: Size) -> Bool {
 
 // Finds the stem that starts below the root mark at `start`, and returns the mark's last column.
 fn Canopy.add_root_mark(edit self, row: Row, start: Size, below: Row) -> Size {
+  proved require is_root_mark(row, start)
+  claim if succeeds and has_own_stems(old self) { has_own_stems(self) }
+  claim every above: Canopy {
+    if succeeds and is_read_up_to(above, row, old self, start) {
+      is_read_up_to(above, row, self, result + 1)
+    }
+  }
+
   end = start + root_mark.size
   @refuse_stems(row, start, end)
   var uprights = List<Size>(), arrowheads = List<Size>()
@@ -69,6 +107,12 @@ fn Canopy.add_root_mark(edit self, row: Row, start: Size, below: Row) -> Size {
   [stem] = stems else fail row.refusal(start, :bad_root_mark)
   @stems.add(stem)
   @root_stems.push(stem)
+  prove every column: Size {
+    if start <= column < end {
+      is_in_root_mark(row, column) and not (old @stems).has(column)
+    }
+  }
+
   end - 1
 }
 
@@ -81,16 +125,43 @@ fn Canopy.refuse_stems(self, row: Row, start: Size, end: Size) {
 
 // Reads the bar that starts at `start`, and returns its last column.
 fn Canopy.add_bar(edit self, row: Row, start: Size) -> Size {
+  proved require mark_at(row, start) is :plus | :left_corner | :tag_start and not @stems.has(start)
+  claim if succeeds and has_own_stems(old self) { has_own_stems(self) }
+  claim every above: Canopy {
+    if succeeds and is_read_up_to(above, row, old self, start) {
+      is_read_up_to(above, row, self, result + 1)
+    }
+  }
+
   (left, after_left) = @add_end(row, start)
   right_start = @find_right_end(row, after_left) else fail row.refusal(start, :open_bar)
   label = read_label(row, after_left, right_start)
   (right, after_right) = @add_end(row, right_start)
   @bars.push(Bar { place: row.place(start), left, right, label })
+  spec bar = @bars[@bars.size - 1]
+  prove is_drawn(row, old @stems, bar)
+  prove every column: Size {
+    if start <= column < after_right { covers(row, bar, column) }
+  }
+
   after_right - 1
 }
 
 // Reads the corner or tag that starts at `start`, and also returns the column after it.
 fn Canopy.add_end(edit self, row: Row, start: Size) -> (End, Size) {
+  proved require mark_at(row, start) == :tag_start or is_corner(row, @stems, start)
+  claim if succeeds {
+    is_end(row, old @stems, result.0)
+      and @bars == old @bars
+      and @root_stems == old @root_stems
+      and first_column(result.0) == start
+      and last_column(row, result.0) == result.1 - 1
+      and start < result.1
+      and every column: Size {
+        @stems.has(column) == ((old @stems).has(column) or result.0 == :corner(column))
+      }
+  }
+
   if mark_at(row, start) != :tag_start {
     @stems.add(start)
     return (:corner(start), start + 1)
@@ -106,6 +177,13 @@ fn Canopy.add_end(edit self, row: Row, start: Size) -> (End, Size) {
 
 // A stem from above may pass behind any part of a bar but its ends, so a + on one is a crossing.
 fn Canopy.find_right_end(self, row: Row, from: Size) -> Size? {
+  claim if succeeds and result is some(end) {
+    from <= end
+      and (every column in from..end { runs_on(row, @stems, column) })
+      and (mark_at(row, end) == :tag_start or is_corner(row, @stems, end))
+      and mark_at(row, end) != :left_corner
+  }
+
   for column in from..row.cells.size {
     has_stem = @stems.has(column)
     match mark_at(row, column) {

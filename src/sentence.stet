@@ -1,5 +1,5 @@
 // Traces a sentence's arcs to their words, one line at a time.
-import ./bars { Bar, Canopy }
+import ./bars { Bar, read_canopy }
 import ./cells { Row }
 import ./feet { Foot, Word, read_feet, read_words }
 import ./refusal { Place, Refusal }
@@ -29,9 +29,7 @@ pub fn Sentence.add_line(edit self, rows: [Row]) {
 
   words = read_words(rows[rows.size - 1])
   if rows.size > 1 {
-    var canopy = Canopy()
-    for at in 0..rows.size - 2 { canopy.add_row(rows[at], rows[at + 1]) }
-
+    canopy = read_canopy(rows[..rows.size - 1])
     var feet = read_feet(rows[rows.size - 2], canopy.stems, words)
     for _, edit foot in feet { foot.word += @words.size }
     for stem in canopy.root_stems { @marked_roots.push(feet[stem]) }
