@@ -24,7 +24,7 @@ pub type Canopy {
 
 const root_mark = "root"
 
-fn Canopy.new() -> Canopy { Canopy {} }
+pub fn Canopy.new() -> Canopy { Canopy {} }
 
 // The last of `rows` is the row of feet, which only a root mark looks at.
 pub fn read_canopy(rows: [Row]) -> Canopy {

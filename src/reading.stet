@@ -2,7 +2,7 @@
 // starts a comment.
 import ./cells { Row }
 import ./refusal { Place, Refusal }
-import ./sentence { Sentence }
+import ./sentence { trace_sentence }
 import ./tree { Tree }
 
 pub fn read_sentences(file: Str) -> List<Tree> {
@@ -31,10 +31,6 @@ fn read_sentence(lines: [Str], first_line: Int) -> Tree? {
     if not line.starts_with("#") { rows.push(Row(first_line + index, line)) }
   }
 
-  var sentence = Sentence()
-  for block in rows.split_where(row => row.is_blank()) {
-    if not block.is_empty() { sentence.add_line(block) }
-  }
-
-  if sentence.is_empty() { none } else { sentence.finish() }
+  blocks = rows.split_where(row => row.is_blank()).filter(block => not block.is_empty())
+  if blocks.is_empty() { none } else { trace_sentence(blocks) }
 }

@@ -1,7 +1,8 @@
 // Traces a sentence's arcs to their words, one line at a time.
-import ./bars { Bar, read_canopy }
+import ./bars { Bar }
 import ./cells { Row }
-import ./feet { Foot, Word, read_feet, read_words }
+import ./drawn_line { DrawnLine, read_line }
+import ./feet { Foot, Word }
 import ./refusal { Place, Refusal }
 import ./tree { Arc, NotATree, Tree }
 
@@ -11,7 +12,7 @@ type Trail { place: Place, start: Foot, label: Text? }
 // A trail that left its line, at the tag in `place`.
 type Waiting { trail: Trail, place: Place }
 
-pub type Sentence {
+type Sentence {
   words: List<Word> = [],
   arcs: List<Arc> = [],
   arrows: List<Place> = [],  // This has each arc's arrowhead.
@@ -19,35 +20,28 @@ pub type Sentence {
   waiting: Map<Text, Waiting> = Map(),  // The keys are the names of tags.
 }
 
-pub fn Sentence.new() -> Sentence { Sentence {} }
+// Each block has the rows of one line of the sentence.
+pub fn trace_sentence(blocks: [[Row]]) -> Tree {
+  var sentence = Sentence {}
+  for rows in blocks { sentence.add_line(read_line(rows, sentence.words.size)) }
+  sentence.finish()
+}
 
-pub fn Sentence.is_empty(self) -> Bool { @words.is_empty() }
+fn Sentence.add_line(edit self, take line: DrawnLine) {
+  for stem in line.canopy.root_stems { @marked_roots.push(line.foot(stem)) }
 
-// `rows` has the arcs, then their feet, and last the words. Words with no arcs need only that row.
-pub fn Sentence.add_line(edit self, rows: [Row]) {
-  require rows.size > 0
-
-  words = read_words(rows[rows.size - 1])
-  if rows.size > 1 {
-    canopy = read_canopy(rows[..rows.size - 1])
-    var feet = read_feet(rows[rows.size - 2], canopy.stems, words)
-    for _, edit foot in feet { foot.word += @words.size }
-    for stem in canopy.root_stems { @marked_roots.push(feet[stem]) }
-
-    // Every arc arrives before any leaves, so a tag can be used again on the line where it's done,
-    // and the order of the rows doesn't matter.
-    var trails = List<Trail>()
-    for bar in canopy.bars { trails.push(@enter(bar, feet)) }
-    for at, bar in canopy.bars { @leave(bar, trails[at], feet) }
-  }
-
-  @words.append(words)
+  // Every arc arrives before any leaves, so a tag can be used again on the line where it's done,
+  // and the order of the rows doesn't matter.
+  var trails = List<Trail>()
+  for bar in line.canopy.bars { trails.push(@enter(bar, line)) }
+  for at, bar in line.canopy.bars { @leave(bar, trails[at], line) }
+  @words.append(take line.words)
 }
 
 // Starts or resumes the arc that `bar` is part of.
-fn Sentence.enter(edit self, bar: Bar, feet: Map<Size, Foot>) -> Trail {
+fn Sentence.enter(edit self, bar: Bar, line: DrawnLine) -> Trail {
   match bar.left {
-    :corner(column) => Trail { place: bar.place, start: feet[column], label: bar.label }
+    :corner(column) => Trail { place: bar.place, start: line.foot(column), label: bar.label }
     :tag(tag) => {
       Waiting { trail, .. } = @waiting.swap_remove(tag.name)
         else fail Refusal { place: tag.place, fault: :tag_never_left(tag.name) }
@@ -61,9 +55,9 @@ fn Sentence.enter(edit self, bar: Bar, feet: Map<Size, Foot>) -> Trail {
 }
 
 // Ends the arc that `bar` is part of, or leaves it for a later line.
-fn Sentence.leave(edit self, bar: Bar, trail: Trail, feet: Map<Size, Foot>) {
+fn Sentence.leave(edit self, bar: Bar, trail: Trail, line: DrawnLine) {
   match bar.right {
-    :corner(column) => @add_arc(trail, feet[column])
+    :corner(column) => @add_arc(trail, line.foot(column))
     :tag(tag) => {
       if @waiting.has(tag.name) {
         fail Refusal { place: tag.place, fault: :tag_in_use(tag.name) }
@@ -88,8 +82,8 @@ fn Sentence.add_arc(edit self, trail: Trail, end: Foot) {
   @arrows.push(dependent.place)
 }
 
-pub fn Sentence.finish(self) -> Tree {
-  require not @is_empty()
+fn Sentence.finish(self) -> Tree {
+  require not @words.is_empty()
 
   if @waiting.entry_list().first() is some(entry) {
     fail Refusal { place: entry.value.place, fault: :tag_never_resumed(entry.key) }

@@ -28,9 +28,9 @@ test "any set of arcs is drawn so that just those are traced" (
   arcs = random_arcs(edit rng, words.size)
   drawing = draw(words, arcs, style, width)
 
-  var sentence = Sentence()
+  var sentence = Sentence {}
   for block in drawing.split_text("\n\n") {
-    sentence.add_line(block.lines().map(text => Row(1, text)))
+    sentence.add_line(read_line(block.lines().map(text => Row(1, text)), sentence.words.size))
   }
 
   expect sentence.words.map(word => word.text) == words and sentence.waiting.is_empty()
