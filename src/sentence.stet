@@ -1,7 +1,9 @@
 // Traces a sentence's arcs to their words, one line at a time.
-import ./bars { Bar }
+part sentence_spec
+
+import ./bars { Bar, End }
 import ./cells { Row }
-import ./drawn_line { DrawnLine, read_line }
+import ./drawn_line { DrawnLine, is_line_of, read_line }
 import ./feet { Foot, Word }
 import ./refusal { Place, Refusal }
 import ./tree { Arc, NotATree, Tree }
@@ -18,23 +20,76 @@ type Sentence {
   arrows: List<Place> = [],  // This has each arc's arrowhead.
   marked_roots: List<Foot> = [],
   waiting: Map<Text, Waiting> = Map(),  // The keys are the names of tags.
+  lines: ProofOnly<List<DrawnLine>> = proof_only([]),
 }
 
 // Each block has the rows of one line of the sentence.
 pub fn trace_sentence(blocks: [[Row]]) -> Tree {
+  // Crossing and continued arcs keep their ends, and no arc is lost or made up.
+  claim if succeeds { is_drawing_of(blocks, result) }
+
   var sentence = Sentence {}
-  for rows in blocks { sentence.add_line(read_line(rows, sentence.words.size)) }
+  for at, rows in blocks {
+    invariant are_lines_of(blocks[..at], sentence.lines) and has_traced(sentence, sentence.lines)
+
+    sentence.add_line(read_line(rows, sentence.words.size))
+  }
+
   sentence.finish()
 }
 
 fn Sentence.add_line(edit self, take line: DrawnLine) {
+  proved require has_traced(self, @lines)
+  claim if succeeds {
+    identical(@lines, old @lines + [old line]) and has_traced(self, @lines)
+  }
+
   for stem in line.canopy.root_stems { @marked_roots.push(line.foot(stem)) }
 
   // Every arc arrives before any leaves, so a tag can be used again on the line where it's done,
   // and the order of the rows doesn't matter.
   var trails = List<Trail>()
-  for bar in line.canopy.bars { trails.push(@enter(bar, line)) }
-  for at, bar in line.canopy.bars { @leave(bar, trails[at], line) }
+  spec bars = line.canopy.bars
+  for at, bar in line.canopy.bars {
+    invariant identical(@lines, old @lines) and @words == old @words and @arcs == old @arcs
+    invariant trails.size == at and every done in 0..at {
+      origin(@lines, line, bars[done]) == some(origin_of(trails[done]))
+        and starts_well(@lines, line, bars[..done], bars[done])
+    }
+
+    invariant every tag: Text {
+      waiting_at(self, tag)
+        == if picks_up(bars[..at], tag) { none } else { unfinished(@lines, tag) }
+    }
+
+    trails.push(@enter(bar, line))
+  }
+
+  for at, bar in line.canopy.bars {
+    invariant identical(@lines, old @lines) and @words == old @words
+    invariant every done in 0..at { ends_well(@lines, line, bars[..done], bars[done]) }
+    invariant every done in 0..at {
+      if bars[done].right is :tag(tag) {
+        waiting_at(self, tag.name) == origin(@lines, line, bars[done])
+      }
+    }
+
+    invariant every tag: Text {
+      (any done in 0..at { is_tag(bars[done].right, tag) })
+        or waiting_at(self, tag) == if picks_up(bars, tag) { none } else { unfinished(@lines, tag) }
+    }
+
+    invariant every arc: Arc {
+      @arcs.has(arc)
+        == (show_arc(@lines, arc) or any done in 0..at {
+          ends_arc(origin(@lines, line, bars[done]), line, bars[done], arc)
+        })
+    }
+
+    @leave(bar, trails[at], line)
+  }
+
+  @lines = proof_only(@lines + [line])
   @words.append(take line.words)
 }
 
@@ -56,6 +111,26 @@ fn Sentence.enter(edit self, bar: Bar, line: DrawnLine) -> Trail {
 
 // Ends the arc that `bar` is part of, or leaves it for a later line.
 fn Sentence.leave(edit self, bar: Bar, trail: Trail, line: DrawnLine) {
+  claim if succeeds {
+    every arc: Arc {
+      @arcs.has(arc) == ((old @arcs).has(arc) or ends_arc(origin_of(trail), line, bar, arc))
+    }
+  }
+
+  claim if succeeds {
+    every tag: Text {
+      waiting_at(self, tag)
+        == if is_tag(bar.right, tag) { some(origin_of(trail)) } else { waiting_at(old self, tag) }
+    }
+  }
+
+  claim if succeeds {
+    match bar.right {
+      :corner(_) => @arcs.last() is some(arc) and ends_arc(origin_of(trail), line, bar, arc)
+      :tag(tag) => waiting_at(old self, tag.name) is none
+    }
+  }
+
   match bar.right {
     :corner(column) => @add_arc(trail, line.foot(column))
     :tag(tag) => {
