@@ -8,6 +8,8 @@
   hiding it seemed worse than showing it.
 - Should a division that changes the letters (`du` against `de le`) be compared? For now it's
   refused as a different sentence, since matching those words would be a guess.
+- Do two labels differ if only one has a joiner? For now they do where it follows a letter that
+  isn't ASCII, since it changes how a script such as Persian looks. Elsewhere it's dropped.
 
 ## Rules that must always hold
 1. In an accepted sentence, every word but the root has exactly one parent, and there are no cycles.
@@ -28,7 +30,7 @@
 - A stem over a space belongs to a word only if the stems that it touches stand on just that word.
 - Case matters in words and labels. How an accent was typed doesn't.
 - Invisible characters take no column, don't divide words and aren't letters in a comparison.
-  Control characters are refused.
+  They don't change a bar, a stem or an arrowhead. Control characters are refused.
 - Columns follow the order of the file, so a right-to-left script is read in its logical order.
 - Words that start with `#`, or a lone `===`, have to be indented to be read as words.
 - The table gives the root the head 0 and the label `root`.

@@ -1,6 +1,7 @@
 // Splits a line of the file into the columns that it fills on a screen, since that's how the person
 // who drew it lined things up.
 import unicode
+import ./marks { is_arrowhead, mark_of }
 import ./refusal { Fault, Place, Refusal }
 
 // Each cell is a character as a person sees it. Every kind of space is " ", and the second column
@@ -21,12 +22,22 @@ pub fn Row.new(line: Int, text: Str) -> Row {
     }
 
     if width > 0 {
-      row.cells.push(visible)
+      row.cells.push(if width == 1 { without_invisible_end(visible) } else { visible })
       row.cells.grow_by(width - 1, "")
     }
   }
 
   row
+}
+
+// A joiner or a variation selector clings to the character before it. Some scripts need those, but
+// on a mark or an ASCII character, one would only make the cell differ from what it looks like.
+fn without_invisible_end(cell: Str) -> Str {
+  if cell.char_count() == 1 { return cell }
+
+  (seen, rest) = unicode.split_prefix_where(cell, c => not unicode.is_default_ignorable(c))
+  is_plain = seen.size == 1 or mark_of(seen) != :text or is_arrowhead(seen)
+  if is_plain and rest.chars.all(c => unicode.is_default_ignorable(c)) { seen } else { cell }
 }
 
 fn is_blank(c: Char) -> Bool { c.is_space() and not c.is_unsafe_to_print() }

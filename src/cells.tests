@@ -11,6 +11,12 @@ test "invisible characters and trailing spaces take no column" {
   expect cells_of("\u{feff}a\u{200b}b \u{200c}c\u{200f} \t") == "a/b/ /c"
 }
 
+test "a joiner is kept only where it could change how a character looks" {
+  expect cells_of("a\u{200d}─\u{200c}▼\u{fe0e}") == "a/─/▼"
+  expect cells_of("ی\u{200c}ر") == "ی\u{200c}/ر"
+  expect cells_of("e\u{34f}\u{301}") == "e\u{34f}\u{301}"
+}
+
 test "what has no width of its own is refused" {
   expect Row(7, "猫\tb") fails Refusal { place: Place { line: 7, column: 3 }, fault: :tab }
   expect Row(1, "a\u{1b}[0m") fails Refusal { fault: :unprintable('\u{1b}'), .. }

@@ -135,6 +135,16 @@ test "a root mark has to point to the root" {
   expect read(["roots", "v", "x"]) == `1:1: "roots" isn't part of an arc`
 }
 
+test "an invisible character anywhere in a drawing changes nothing" {
+  invisible = each('\u{200b}', '\u{200c}', '\u{200d}', '\u{2060}', '\u{fe0e}')
+  drawing = each("┌─obj-[1]\n▼\nx\n\n[1]+\n   |\n   y", "+---+\nv   │\nx   y")
+  for at in 0..=drawing.char_count() {
+    var chars = drawing.char_list()
+    chars.insert(at, invisible)
+    expect read(chars.map(c => "{c}").join("").lines()) == read(drawing.lines())
+  }
+}
+
 test "a tree is read back the same, however it's drawn" (seed: u32) {
   var rng = random.new(seed)
   tree = random_tree(edit rng, random_words(edit rng))
