@@ -168,10 +168,10 @@ fn Canopy.add_end(edit self, row: Row, start: Size) -> (End, Size) {
   }
 
   close = start + (row.cells[start..].find("]") else fail row.refusal(start, :bad_tag))
-  @refuse_stems(row, start, close + 1)
   is_one_word =
     close > start + 1 and row.cells[start + 1..close].all(cell => mark_of(cell) == :text)
   if not is_one_word { fail row.refusal(start, :bad_tag) }
+  @refuse_stems(row, start, close + 1)
   (:tag(Tag { name: row.text(start + 1, close), place: row.place(start) }), close + 1)
 }
 

@@ -70,3 +70,7 @@ test "a tag can stand for either corner" {
   expect bars_in([each("+-a-[1", "+-a-[]", "+-a-[1 2]", "+-a-]-+")]) == "1:5 bad_tag"
   expect bars_in(["     +-a-+", "+-b-[1]  |"]) == "2:6 broken_stem"
 }
+
+test "a tag that's left open is blamed, and not a whole stem further on" {
+  expect bars_in(["    +-a-+", "[1--|---|-[2]"]) == "2:1 bad_tag"
+}
