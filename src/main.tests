@@ -1,8 +1,9 @@
 // These tests run the real main on a simulated machine.
 import random
 import server/scenarios { CommandResult, run_command, start_command, write_file }
-import ./samples { random_division, random_tree, random_words, scribble }
+import ./samples { arcs_of, random_division, random_tree, random_words, scribble }
 import ./slow_comparison { slow_disputes }
+import ./slow_reading { slow_trace }
 
 const ana: [u8] = embed "../examples/ana.txt"
 const ben: [u8] = embed "../examples/ben.txt"
@@ -226,5 +227,44 @@ test "the report lists every disputed word of every sentence, and no other" (see
       } else {
         (1, "Disagreements in {disputed} of 3 sentences.")
       }
+  })
+}
+
+// No letter is repeated, so the first one says where a word starts.
+fn describe_arc(head: Str, dependent: Str, label: Str) -> Text {
+  "{head.char_list()[0]}>{dependent.char_list()[0]} {label}"
+}
+
+test "the report redraws every disputed arc, and no other" (seed: u32) with scenarios {
+  var rng = random.new(seed)
+  first = random_tree(edit rng, random_division(edit rng, letters))
+  second = random_tree(edit rng, random_division(edit rng, letters))
+  var expected = List<Text>()
+  for (name, mine, theirs) in [("A", first, second), ("B", second, first)] {
+    for arc in arcs_of(mine).filter(arc => slow_disputes(mine, theirs)[arc.dependent]) {
+      expected.push(
+        describe_arc(mine.words[arc.head], mine.words[arc.dependent], "{name}:{arc.label}")
+      )
+    }
+  }
+
+  with_tool(() => {
+    write_drawings(edit rng, "first", [first])
+    write_drawings(edit rng, "second", [second])
+    output = run_command("compare first second --width {rng.between(1, 80)}").stdout
+
+    // The drawing comes after the names, the heading and the table, and before the summary.
+    paragraphs = output.split_text("\n\n").list()
+    end = paragraphs.size - 1
+    traced = slow_trace(paragraphs[min(3, end)..end].join("\n\n"))
+    var drawn = List<Text>()
+    for arc in traced.arcs {
+      for label in arc.label.replace(" B:", "\nB:").lines() {
+        drawn.push(describe_arc(traced.words[arc.head], traced.words[arc.dependent], label))
+      }
+    }
+
+    expect drawn.sorted() == expected.sorted()
+    if not expected.is_empty() { expect traced.words.join("").replace("~", "") == letters }
   })
 }
