@@ -75,3 +75,30 @@ test "no other line breaks would fit in fewer rows" (seed: u32, width: Width) {
     }
   }
 }
+
+test "a line is as tall and as wide as the choice of breaks takes it to be" (seed: u32) {
+  var rng = random.new(seed)
+  tree = random_tree(edit rng, random_words(edit rng))
+  layout = Layout(tree.words, arcs_of(tree))
+  var lines = List<Line>(), start = 0
+  while start < tree.words.size {
+    end = min(start + 1 + rng.below(3), tree.words.size)
+    lines.push(layout.line(start, end))
+    start = end
+  }
+
+  for at, drawn in draw_lines(layout, lines, :ascii).split_text("\n\n").list() {
+    expect lines[at].height() == drawn.lines().size + 1
+    expect lines[at].width(layout) == widest_row(drawn)
+  }
+}
+
+test "only a word that's alone on its line sticks out past the width" (seed: u32) {
+  var rng = random.new(seed)
+  tree = random_tree(edit rng, random_words(edit rng))
+  width = rng.between(1, 30)
+  for drawn in draw(tree.words, arcs_of(tree), :ascii, width).split_text("\n\n") {
+    words = drawn.lines().last() else panic("a line has words")
+    expect widest_row(drawn) <= width or words.words().count() == 1
+  }
+}
