@@ -74,3 +74,11 @@ test "a tag can stand for either corner" {
 test "a tag that's left open is blamed, and not a whole stem further on" {
   expect bars_in(["    +-a-+", "[1--|---|-[2]"]) == "2:1 bad_tag"
 }
+
+test "a branch or a bottom corner isn't taken for a label" {
+  expect bars_in(["┌─{each("┬", "┴", "├", "┤", "└", "┘", "╰", "╯")}─┐"]) == "1:3 junction"
+}
+
+test "a stem can't pass behind a root mark" {
+  expect bars_in([" +-a-+", "root |", "||   |"]) == "2:2 broken_stem"
+}

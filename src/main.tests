@@ -93,6 +93,31 @@ test "a difference of division alone is listed, but isn't a disagreement" with s
   })
 }
 
+test "each difference of division in a sentence is listed" with scenarios {
+  with_tool(() => {
+    write_file("first", "+-x-+\n|   v\nabb ccd\n")
+    write_file("second", "+y++x++y+\n| v| v| v\na bb cc d\n")
+    expect run_command("compare first second").stdout.contains("""
+      A has "abb" where B has "a bb".
+      A has "ccd" where B has "cc d".
+      """)
+  })
+}
+
+test "a redrawing may be 80 columns wide by default" with scenarios {
+  columns = each(80, 81)
+  with_tool(() => {
+    // Only the first arc is disputed, and with its words it takes 12 columns.
+    for label in ["a", "b"] {
+      write_file(label, "+{label}++c+\nv || v\nx y  {"z".repeat(columns - 12)}\n")
+    }
+
+    words =
+      run_command("compare a b").stdout.lines().first_where(line => line.starts_with("x ")) else ""
+    expect words.size == if columns == 80 { 80 } else { 11 }
+  })
+}
+
 // A file with one sentence of two words for each of `labels`.
 fn sentences_with(labels: [Str]) -> Text {
   labels.map(label => "+{label}+\nv |\nx y\n").join("===\n")
@@ -125,6 +150,10 @@ test "files with different sentences aren't compared" with scenarios {
     expect run_command("compare one two") == trouble("one has 1 sentence, but two has 2")
     expect run_command("compare one ana.txt") == trouble(
       "sentence 1 isn't spelled the same in both files: one has nothing where ana.txt has \"didn't\""
+    )
+    expect run_command("compare two one") == trouble("two has 2 sentences, but one has 1")
+    expect run_command("compare two -", input: "I\n===\nI.\n") == trouble(
+      `sentence 2 isn't spelled the same in both files: two has nothing where - has "I."`
     )
     expect run_command("compare - -") == trouble("only one file can be standard input")
   })

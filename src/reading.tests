@@ -50,6 +50,17 @@ test "a file may have comments, several sentences, a byte-order mark and CR LF" 
 
 test "lines are counted from the top of the file" {
   expect read(["a", "===", "# note", "", "+-+", "| v", "b c"]) == "5:1: this arc has no label"
+  expect read(["a", "===", "b", "===", "+-+", "| v", "c d"]) == "5:1: this arc has no label"
+}
+
+test "only a whole line of === divides sentences, and indenting keeps it or a # as a word" {
+  word = each(" ===", " #1", "==", "===>")
+  expect read([word]) == word.trim()
+}
+
+test "other dashes and arrowheads are read too" {
+  dash = each("–", "—")
+  expect read(["╭{dash}a{dash}╮", "{each("V", "▾", "↓")}   │", "x   y"]) == "x<2:a y"
 }
 
 test "an arc needs exactly one arrowhead" {
@@ -133,6 +144,12 @@ test "a root mark has to point to the root" {
   expect read(["root", each("     v", "vv"), "x"])
     == `1:1: "root" needs exactly one stem right below it`
   expect read(["roots", "v", "x"]) == `1:1: "roots" isn't part of an arc`
+}
+
+test "every root mark is checked, on whichever line it is" {
+  expect read(["+a[1]", "v", "x", "", "[1]+root", "   |v", "   yy"]) == "x<2:a yy"
+  expect read(["root", "|+a[1]", "v|", "xx", "", "[1]+root", "   vv", "   yy"])
+    == `7:5: "yy" is marked as the root, but depends on "xx"`
 }
 
 test "an invisible character anywhere in a drawing changes nothing" {
