@@ -22,7 +22,9 @@ pub spec fn has_own_stems(canopy: Canopy) -> Bool {
 
 spec fn follows_row(above: Canopy, row: Row, canopy: Canopy) -> Bool {
   opaque
-  adds_bars(above, row, canopy) and every column: Size { is_explained(above, row, canopy, column) }
+  adds_bars(above, row, canopy)
+    and keeps_apart(above, row, canopy)
+    and every column: Size { is_explained(above, row, canopy, column) }
 }
 
 // Nothing from above is lost, and each new bar is drawn in the row.
@@ -35,6 +37,18 @@ spec fn adds_bars(above: Canopy, row: Row, canopy: Canopy) -> Bool {
     and every at in above.root_stems.size..canopy.root_stems.size {
       is_in_root_mark(row, canopy.root_stems[at])
     }
+}
+
+// No mark is read twice, as part of two bars or of a bar and a root mark.
+spec fn keeps_apart(above: Canopy, row: Row, canopy: Canopy) -> Bool {
+  every at in above.bars.size..canopy.bars.size {
+    (every before in above.bars.size..at {
+      last_column(row, canopy.bars[before].right) < first_column(canopy.bars[at].left)
+    })
+      and every root in above.root_stems.size..canopy.root_stems.size {
+        not covers(row, canopy.bars[at], canopy.root_stems[root])
+      }
+  }
 }
 
 // No mark is skipped, and no stem is broken, though one may be hidden by a bar.
@@ -68,6 +82,8 @@ spec fn is_drawn(row: Row, stems: Set<Size>, bar: Bar) -> Bool {
     and is_end(row, stems, bar.right)
     and mark_at(row, first_column(bar.right)) != :left_corner
     and last_column(row, bar.left) < first_column(bar.right)
+    and read_label(row, last_column(row, bar.left) + 1, first_column(bar.right)) returns label
+    and label == bar.label
     and every column: Size {
       if last_column(row, bar.left) < column < first_column(bar.right) {
         runs_on(row, stems, column)
@@ -117,11 +133,17 @@ spec fn last_column(row: Row, end: End) -> Int {
 
 // The row has been read as far as `end`.
 spec fn is_read_up_to(above: Canopy, row: Row, canopy: Canopy, end: Int) -> Bool {
-  adds_bars(above, row, canopy) and every column: Size {
-    if column < end {
-      is_explained(above, row, canopy, column)
-    } else {
-      canopy.stems.has(column) == above.stems.has(column)
+  adds_bars(above, row, canopy)
+    and keeps_apart(above, row, canopy)
+    and (every at in above.bars.size..canopy.bars.size {
+      last_column(row, canopy.bars[at].right) < end
+    })
+    and (every at in above.root_stems.size..canopy.root_stems.size { canopy.root_stems[at] < end })
+    and every column: Size {
+      if column < end {
+        is_explained(above, row, canopy, column)
+      } else {
+        canopy.stems.has(column) == above.stems.has(column)
+      }
     }
-  }
 }
