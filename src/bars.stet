@@ -35,11 +35,7 @@ pub fn read_canopy(rows: [Row]) -> Canopy {
   claim if succeeds { has_own_stems(result) }
 
   var canopy = Canopy()
-  for at in 0..rows.size - 1 {
-    invariant is_canopy_of(rows[..at], canopy)
-
-    canopy.add_row(rows[at], rows[at + 1])
-  }
+  for at in 0..rows.size - 1 { canopy.add_row(rows[at], rows[at + 1]) }
 
   canopy
 }
@@ -59,7 +55,6 @@ fn Canopy.add_row(edit self, row: Row, below: Row) {
   var column: Size = 0
   while column < row.cells.size {
     invariant is_read_up_to(old self, row, self, column)
-    invariant if has_own_stems(old self) { has_own_stems(self) }
 
     mark = mark_at(row, column)
     has_stem = @stems.has(column)

@@ -74,7 +74,6 @@ pub fn read_words(row: Row) -> List<Word> {
   while start < row.cells.size {
     invariant are_apart(words)
       and every word in words { is_word_of(row, word) and word.end < start }
-    invariant row.cell(start - 1) == " "
     invariant every column in 0..start {
       row.cell(column) == " " or any word in words { is_over(word, column) }
     }

@@ -74,6 +74,7 @@ fn sweep(bars: [Reach], wishes: [Size], first_height: Size) -> (Packing, List<Si
   var rows = List<Size>(), crowd = List<Size>()
   var latest = List<Size?>.filled(first_height, none)  // This has the last bar put in each row.
   for at, bar in bars {
+    // The bars that have been placed so far don't run into each other.
     invariant fits(bars[..at], rows, latest.size)
 
     // Each row that's been added was forced by a crowd, which is why no packing has fewer.

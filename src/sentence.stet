@@ -51,7 +51,6 @@ fn Sentence.add_line(edit self, take line: DrawnLine) {
   var trails = List<Trail>()
   spec bars = line.canopy.bars
   for at, bar in line.canopy.bars {
-    invariant identical(@lines, old @lines) and @words == old @words and @arcs == old @arcs
     invariant trails.size == at and every done in 0..at {
       origin(@lines, line, bars[done]) == some(origin_of(trails[done]))
         and starts_well(@lines, line, bars[..done], bars[done])
@@ -66,7 +65,6 @@ fn Sentence.add_line(edit self, take line: DrawnLine) {
   }
 
   for at, bar in line.canopy.bars {
-    invariant identical(@lines, old @lines) and @words == old @words
     invariant every done in 0..at { ends_well(@lines, line, bars[..done], bars[done]) }
     invariant every done in 0..at {
       if bars[done].right is :tag(tag) {

@@ -103,9 +103,8 @@ fn find_depths(parents: [Parent?]) -> List<Size?> {
       reached = parent_of(parents, reached)
     }
 
-    for at, word in reverse path {
+    for word in reverse path {
       invariant every done in 0..start { depths[done] is not none }
-      invariant if at == 0 { depths[start] is not none }
 
       above = depths[parent_of(parents, word)] else panic("the path is filled in from the top")
       depths[word] = above + 1
