@@ -75,19 +75,36 @@ those parts as one word, and that person's stems stand on its first part.
 ## What's proved, and what's only tested
 Proved, for every call that returns:
 - In an accepted sentence, every word but the root has exactly one parent, and no word is its own
-  ancestor. The tree has just the arcs that were traced.
+  ancestor.
+- An accepted sentence has exactly the arcs that are drawn, and those that cross or continue keep
+  their ends. A crossing is never taken for a corner, nor a corner for a crossing. Each stem runs
+  straight down to its word, each tag is picked up exactly once, and the arrowhead is on the
+  dependent. No mark is skipped. [src/bars_spec.stet](src/bars_spec.stet) and
+  [src/sentence_spec.stet](src/sentence_spec.stet) say what "drawn" means. The proof starts from
+  rows of columns, so cutting the file into those is only tested. So are which characters count as
+  which marks, reading the text of a word, tag or label, and checking a root mark.
+- Two sentences are compared exactly when they have the same letters, and each word is placed at its
+  own letters.
 - Two trees over the same words agree exactly when each word has the same head and label. A tree
   holds nothing about heights or line widths.
 - However the rest was divided, a word that both kept whole is disputed exactly when its labels
-  differ, its two heads share no letter, or only one person made it the root. Finding where each
-  word lies among the letters is only tested.
+  differ, its two heads share no letter, or only one person made it the root.
+- A sentence's table of disputes is given a row for each disputed word, even a root, and no other.
+  Each row has that word's number, head and label. Laying it out and printing it are only tested.
+- A comparison that ends without trouble exits with 1 if a word of any sentence is disputed, and
+  otherwise with 0. Pairing up the two files' sentences is only tested.
 - The bars that are packed for one line never run into each other, and no packing has fewer rows.
 
 Only tested:
-- Tracing. Random trees, drawn with random crossings, heights and line breaks, are read back with
-  no ends exchanged. Damaged drawings don't crash it.
-- That no tree is refused, for every tree of up to five words.
+- That a good drawing isn't refused: random trees, drawn with random crossings, heights and line
+  breaks, are read back, and every tree of up to five words passes the check for being one.
+- That a damaged drawing is refused at the line and column of its fault, without a crash. An
+  independent slow reader says which ones still show a tree, and those have to give that tree.
 - The rule for words that were divided differently, against a slow model.
 - That the redrawing has just the disputed arcs, and can be traced back to them.
 - That no other line breaks take fewer rows, with the spacing that the program uses.
-- The tables, messages and exit codes, and inputs of 50,000 words or 1,000 nested arcs.
+- The printed tables, counts and messages, exit code 2, and inputs of 50,000 words or 1,000 nested
+  arcs.
+
+Checked as it runs: that each redrawn label has room on its bar, and any index or sum that the
+compiler couldn't prove safe. If one of those fails, the program stops with exit code 101.
