@@ -297,3 +297,12 @@ test "the report redraws every disputed arc, and no other" (seed: u32) with scen
     if not expected.is_empty() { expect traced.words.join("").replace("~", "") == letters }
   })
 }
+
+test "a bar that's drawn with an unknown line isn't read as part of its label" with scenarios {
+  with_tool(() => {
+    write_file("short", "┌╌╌obj╌╌┐\n│       ▼\nsee     it\n")
+    write_file("long", "┌╌╌╌obj╌╌╌┐\n│         ▼\nsee       it\n")
+    expect run_command("compare short long")
+      == trouble(`short:1:2: "╌╌obj╌╌" isn't just a label: draw its bar with - or ─`)
+  })
+}
