@@ -1,3 +1,5 @@
+import unicode
+
 // Describes the bars in `rows`, or else where and why they're refused.
 fn bars_in(rows: [Str]) -> Text {
   var canopy = Canopy()
@@ -81,4 +83,18 @@ test "a branch or a bottom corner isn't taken for a label" {
 
 test "a stem can't pass behind a root mark" {
   expect bars_in([" +-a-+", "root |", "||   |"]) == "2:2 broken_stem"
+}
+
+test "whatever symbol a bar is drawn with, it's refused or has just its own label" {
+  label = each("obj", "")
+  (before, after) = each((2, 2), (0, 3), (3, 0))
+  for code in 0x21..0x1_0000 {
+    c = Char.of(u32(code)) else continue
+    if not unicode.is_punctuation_or_symbol(c) and c != 'ー' { continue }
+
+    var canopy = Canopy()
+    row = "┌{"{c}".repeat(before)}{label}{"{c}".repeat(after)}┐"
+    canopy.add_row(Row(1, row), Row(2, "")) catch _ { continue }
+    expect canopy.bars.filter_map(bar => bar.label).join("") == label
+  }
 }
