@@ -24,6 +24,8 @@
 - A run stops at the first refusal, and then prints nothing on standard output.
 - A refusal's column counts columns on the screen, from 1.
 - Every arc needs a label. It may have single spaces and hyphens inside it, but no `+ | [ ]`.
+- A label is refused if it starts or ends with what looks like more of its bar: any other dash or box
+  character, or a symbol that's repeated up to the bar's end. So `+==obj==+` is, and `+-obj??-+` isn't.
 - A label that's repeated on several parts of one arc has to be the same on each.
 - A tag can be used again once its arc has been picked up, even on the same line.
 - Rounded corners, en and em dashes, and `V ▾ ↓` are read too. Branches such as `┬` are refused.

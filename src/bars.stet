@@ -4,8 +4,9 @@
 // turn, so a crossing leaves no choice to make, and an arc's ends are the columns of its corners.
 part bars_spec
 
+import unicode
 import ./cells { Row }
-import ./marks { is_arrowhead, mark_at, mark_of }
+import ./marks { is_arrowhead, is_stroke, mark_at, mark_of }
 import ./refusal { Place }
 
 // A tag, such as [1], takes the place of a corner where an arc continues on another line.
@@ -206,14 +207,32 @@ fn read_label(row: Row, start: Size, end: Size) -> Text? {
     if column > from {
       stretch = row.text(from, column)
       if stretch == " " or stretch.contains("  ") { fail row.refusal(from, :gap_in_bar) }
-      if label is some(first) { fail row.refusal(from, :two_labels(first, stretch.trim())) }
-      label = stretch.trim()
+
+      text = stretch.trim()
+      if label is some(first) { fail row.refusal(from, :two_labels(first, text)) }
+
+      chars = unicode.graphemes(text).list()
+      if starts_as_line(chars, from == start) or starts_as_line(chars.reversed(), column == end) {
+        fail row.refusal(from, :line_in_label(text))
+      }
+
+      label = text
     }
 
     column += 1
   }
 
   label
+}
+
+// A line that's drawn with some other character would pass for part of the label, which would then
+// change with the bar's length. Any symbol can make a line, by being repeated from the bar's end.
+fn starts_as_line(label: [Str], touches_end: Bool) -> Bool {
+  first = label[0].char_list()[0]
+
+  // Japanese keyboards give ー for the hyphen key, but it's a letter too.
+  is_symbol = unicode.is_punctuation_or_symbol(first) or first == 'ー'
+  is_stroke(first) or (touches_end and is_symbol and label.get(1) == label[0])
 }
 
 fn is_off_the_line(row: Row, column: Size) -> Bool {

@@ -98,3 +98,11 @@ test "whatever symbol a bar is drawn with, it's refused or has just its own labe
     expect canopy.bars.filter_map(bar => bar.label).join("") == label
   }
 }
+
+test "one stroke at either end of a label is refused, but other symbols can be part of it" {
+  stroke = each("━", "╌", "╂", "―", "‐", "−", "－")
+  expect bars_in(["+-{stroke}a-+"]) == "1:3 line_in_label(\"{stroke}a\")"
+  expect bars_in(["+-a{stroke}-+"]) == "1:3 line_in_label(\"a{stroke}\")"
+  expect bars_in(["+adj.++-N''-++=DAT++acc++-x‐y-+"])
+    == "0 adj. 5, 6 N'' 12, 13 =DAT 18, 19 acc 23, 24 x‐y 30"
+}

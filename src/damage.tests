@@ -38,6 +38,7 @@ fn points_at_fault(lines: [Str], refusal: Refusal) -> Bool {
     :cycle(words) => onward.starts_with("{words[0]} ")
     :open_bar | :no_arrow | :two_arrows | :no_label => here is "+" | "┌" | "╭" | "["
     :two_labels(_, second) => here == "[" or onward.trim_start().starts_with(second)
+    :line_in_label(text) => onward.trim_start().starts_with(text)
     :gap_in_bar => here == " " or onward.cut(' ').1?.starts_with(" ") == true
     :junction => here is "+" | "┌" | "╭" | "┐" | "╮" | "┬"
     :loose_stem => here is "|" | "│" | "┼" | "v" | "▼"

@@ -30,5 +30,10 @@ pub table mark_of(cell: Str) -> Mark {
 
 pub fn mark_at(row: Row, column: Int) -> Mark { mark_of(row.cell(column)) }
 
+// Box drawing, dashes and minus signs, whether or not they're marks.
+pub fn is_stroke(c: Char) -> Bool {
+  c is '\u{2500}'..='\u{257f}' | '\u{2010}'..='\u{2015}' | '−' | '⎯' | '－'
+}
+
 // These only count in the row of feet. Higher up, a v is a letter of a label.
 pub fn is_arrowhead(cell: Str) -> Bool { cell is "v" | "V" | "▼" | "▾" | "↓" }

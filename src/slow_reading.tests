@@ -108,6 +108,12 @@ fn labels_of(above: [Cells], row: Cells, left: Tip, right: Tip) -> List<Text> {
     inside.add("\n")
   }
 
+  for line in ["##", "▼▼"] {
+    insist(
+      not inside.trim_chars(" ").starts_with(line) and not inside.trim_chars(" ").ends_with(line)
+    )
+  }
+
   labels = inside.split('\n').filter(part => part != "")
   insist(labels.size <= 1 and not labels.has(" ") and not inside.contains("  "))
   labels.map(label => copy label.trim())
