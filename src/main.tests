@@ -306,3 +306,14 @@ test "a bar that's drawn with an unknown line isn't read as part of its label" w
       == trouble(`short:1:2: "╌╌obj╌╌" isn't just a label: draw its bar with - or ─`)
   })
 }
+
+test "a blank is compared, whether or not it's parted from its punctuation" with scenarios {
+  with_tool(() => {
+    write_file("joined", "+obj+\n|   v\nsee __?\n")
+    write_file("parted", "+obj++p+\n|   v| v\nsee __ ?\n")
+    expect run_command("compare joined parted") == CommandResult {
+      stdout: "A: joined\nB: parted\n\nSentence 1\nA has \"__?\" where B has \"__ ?\".\n\n"
+        + "No disagreements in 1 sentence.\n",
+    }
+  })
+}
