@@ -85,3 +85,23 @@ test "any two divisions are compared as a slow model does" (seed: u32) {
   expect comparison.first.is_disputed == slow_disputes(first, second)
   expect comparison.second.is_disputed == slow_disputes(second, first)
 }
+
+// Underscores and soft hyphens aren't letters, but a division can leave a word with nothing else.
+fn text_with_blanks(edit rng: random.Rng) -> Text {
+  fillers = ["", "", "_", "__", "___", "\u{ad}"]
+  ["a", "?", "猫", "."].map(letter => "{fillers[rng.below(fillers.size)]}{letter}").join("")
+}
+
+test "one text is compared wherever its spaces are, and two never are" (seed: u32) {
+  var rng = random.new(seed)
+  text = text_with_blanks(edit rng)
+
+  // In the same sentence, an underscore can still stand for the other's space.
+  first = random_tree(edit rng, random_division(edit rng, text) + ["x_y", "_"])
+  second = random_tree(edit rng, random_division(edit rng, text) + ["x", "y_"])
+  _ = compare(first, second)
+  _ = compare(second, first)
+
+  other = random_tree(edit rng, random_division(edit rng, text.replace("?", "!")) + ["x_y", "_"])
+  expect compare(first, other) fails DifferentLetters { .. }
+}
