@@ -35,7 +35,8 @@
   They don't change a bar, a stem or an arrowhead. Control characters are refused.
 - Columns follow the order of the file, so a right-to-left script is read in its logical order.
 - Words that start with `#`, or a lone `===`, have to be indented to be read as words.
-- A word that has only underscores keeps them as its letters.
+- Where either of us has a word of only underscores, both need the same number of underscores
+  between the letters on each side of it.
 - A root mark's stem has to show as `|` or an arrowhead in the very next row, even on a bar.
 - The table gives the root the head 0 and the label `root`.
 - A disputed root is listed but not drawn, as it isn't an arc and would cost a row.

@@ -65,9 +65,11 @@ Use UTF-8, a fixed-width font and no tabs. Wide characters such as 猫 take two 
 
 ## What counts as a disagreement
 Both files need the same sentences in the same order, with the same letters apart from spaces and
-underscores. An arc is agreed if the other person drew one with the same label, whose words share a
-letter of the sentence with it at each end. An arc between two parts of what the other wrote as one
-word isn't held against either. Every other arc is disputed, and so is a root that isn't shared.
+underscores. A blank such as `__` counts as letters, if either person wrote it as a word by itself.
+
+An arc is agreed if the other person drew one with the same label, whose words share a letter of the
+sentence with it at each end. An arc between two parts of what the other wrote as one word isn't
+held against either. Every other arc is disputed, and so is a root that isn't shared.
 
 The redrawing cuts the sentence wherever either person did. `did~ n't` means that one of them wrote
 those parts as one word, and that person's stems stand on its first part.

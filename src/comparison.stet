@@ -1,6 +1,6 @@
 // Decides which arcs two annotators disagree about. It sees only trees, so it can't be swayed by
 // how they were drawn.
-import ./analysis { Analysis, Span, spelling }
+import ./analysis { Analysis, Span, find_blanks, spelling }
 import ./tree { Tree }
 
 // One annotator's analysis, and for each of its words, whether the other disputes its parent.
@@ -13,7 +13,9 @@ pub data DifferentLetters { first_word: Text?, second_word: Text? }
 
 pub fn compare(first: Tree, second: Tree) -> Comparison {
   // Different sentences are never compared as one, and no division of one sentence is refused.
-  claim succeeds == (spelling(first.words) == spelling(second.words))
+  claim if find_blanks(first.words, second.words) returns blanks {
+    succeeds == (spelling(first.words, blanks) == spelling(second.words, blanks))
+  }
 
   // With the same words, a word is disputed exactly when its head or its label differs.
   claim if first.words == second.words {
@@ -36,8 +38,9 @@ pub fn compare(first: Tree, second: Tree) -> Comparison {
       and is_judged(result.second, result.first)
   }
 
-  a = Analysis(first)
-  b = Analysis(second)
+  blanks = find_blanks(first.words, second.words)
+  a = Analysis(first, blanks)
+  b = Analysis(second, blanks)
   if a.letters != b.letters { fail first_difference(a, b) }
 
   Comparison {
