@@ -102,3 +102,15 @@ test "only a word that's alone on its line sticks out past the width" (seed: u32
     expect widest_row(drawn) <= width or words.words().count() == 1
   }
 }
+
+test "a label takes no room beside its arrowhead if its bar is long enough already" {
+  tree = parse_tree("It<4:nominal-subject was<4:auxiliary unquestionably<4:adv seen")
+  expect draw(tree.words, arcs_of(tree), :ascii, 26) == """
+    +----nominal-subject----+
+    |   +----auxiliary-----+|
+    |   |        +--adv---+||
+    v   v        v        |||
+    It was unquestionably seen
+
+    """
+}
