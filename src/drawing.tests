@@ -114,3 +114,25 @@ test "a label takes no room beside its arrowhead if its bar is long enough alrea
 
     """
 }
+
+// This knows nothing of the layout. Each word is a little wider than its stems.
+test "a sentence whose labels fit between its words isn't spread out or broken" (seed: u32) {
+  var rng = random.new(seed)
+  shape = random_tree(edit rng, random_words(edit rng))
+  var arcs = arcs_of(shape)
+  margin = rng.between(1, 4)
+  words = List.filled_by(shape.words.size, word => {
+    "w".repeat(2 * margin + arcs.count(arc => word == arc.head or word == arc.dependent))
+  })
+
+  for edit arc in arcs {
+    between = words[min(arc.head, arc.dependent) + 1..max(arc.head, arc.dependent)]
+    room = 2 * margin + 1 + between.sum(word => word.size + 1)
+    arc.label = "x".repeat(if rng.chance(0.5) { room - 2 } else { 1 + rng.below(room - 2) })
+  }
+
+  sentence = words.join(" ")
+  drawing = draw(words, arcs, :ascii, sentence.size)
+  expect drawing.lines().last() == some(sentence[..])
+  expect arcs_of(read_sentences(drawing)[0]) == arcs
+}
