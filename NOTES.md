@@ -43,4 +43,7 @@
 - Two arcs that differ only in their labels are redrawn as one, with both labels.
 - A redrawing has the whole sentence. It's wider than `--width` only where one word, with its stems,
   label and tags, needs more. Tables aren't wrapped.
-- Fewer rows win over looks, so where arcs cross, a shorter one may be redrawn above a longer one.
+- Fewer rows win over looks, so where arcs cross, a shorter one may be redrawn above a longer one,
+  and a stem may pass behind a label.
+- In a redrawing, stems are centered on their word, and a label is on the line with its arrowhead.
+  Words are spread out only to make room for stems, labels and tags.

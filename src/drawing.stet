@@ -1,6 +1,6 @@
 // Draws arcs above words, in the notation that the program reads.
 import unicode
-import ./layout { Layout, Line, left_word, right_word }
+import ./layout { Layout, Line, label_room, left_word, right_word }
 import ./line_breaks { break_lines }
 import ./packing { Reach, pack }
 import ./tree { Arc }
@@ -100,6 +100,7 @@ fn place_stems(edit bars: List<Bar>, layout: Layout, line: Line) {
 }
 
 // The label goes on the line that has the arrowhead, in the longest stretch that no stem crosses.
+// If that's too short, it goes in the middle, and the stems there pass behind it.
 fn paint_bar(edit cells: List<Str>, bar: Bar, arc: Arc, style: Style) {
   from bar, arc
 
@@ -123,9 +124,11 @@ fn paint_bar(edit cells: List<Str>, bar: Bar, arc: Arc, style: Style) {
   }
 
   if bar.arrow_column(arc) is none { return }
+  if end - start < label_room(arc) { panic("the layout leaves room for each label") }
+
   width = unicode.display_width(arc.label)
-  if longest < width + 2 { panic("the layout leaves room for each label") }
-  paint_text(edit cells, longest_end - (longest + width + 1) / 2, arc.label)
+  (room, room_end) = if longest >= width { (longest, longest_end) } else { (end - start, end) }
+  paint_text(edit cells, room_end - (room + width + 1) / 2, arc.label)
 }
 
 fn paint_text(edit cells: List<Str>, start: Int, text: Str) {

@@ -5,13 +5,19 @@ import ./samples { arcs_of, parse_tree, random_tree, random_words }
 test "arcs nest and cross, and a short word has room for its stems" {
   tree = parse_tree("A<2:det hearing<4:nsubj is<4:aux set on<6:case it<2:nmod now<4:obl")
   expect draw(tree.words, arcs_of(tree), :box, 80) == """
-           ┌───────────nmod───────────┐
-           │┌────nsubj─────┐┌───obl───│─────┐
-    ┌─det─┐││       ┌─aux─┐││ ┌─case─┐│     │
-    ▼     ││▼       ▼     │││ ▼      │▼     ▼
-    A   hearing     is    set on     it    now
+           ┌─────────nmod─────────┐
+           │┌──nsubj───┐┌───obl───│──┐
+    ┌─det─┐││   ┌─aux─┐││ ┌─case─┐│  │
+    ▼     ││▼   ▼     │││ ▼      │▼  ▼
+    A   hearing is    set on     it now
 
     """
+}
+
+test "a stem passes behind a label only where the label can't go beside it" {
+  (label, bar) = each(("four", "+four|----+"), ("longer", "+-longer--+"))
+  arcs = [Arc { head: 0, dependent: 2, label }, Arc { head: 1, dependent: 3, label: "b" }]
+  expect draw(["aaa", "bbbbb", "ccc", "ddddd"], arcs, :ascii, 80).lines()[1] == " {bar}    |"
 }
 
 type Width = Int where 1 <= it <= 100

@@ -6,10 +6,6 @@ import ./tree { Arc }
 pub data Slot {
   text: Text,
   arcs: List<Size> = [],  // These are the arcs that have a stem on this word.
-  // A label is sure of room beside its arrowhead, up to the next stem. Those are the columns that
-  // labels need there, on each side.
-  room_left: Int = 1,
-  room_right: Int = 1,
 }
 
 // A word and its stems are centered on each other.
@@ -29,10 +25,7 @@ pub fn Layout.new(words: [Text], take arcs: List<Arc>) -> Layout {
   var slots = words.map(text => Slot { text })
   for at, arc in arcs {
     slots[arc.head].arcs.push(at)
-    edit slot = slots[arc.dependent]
-    slot.arcs.push(at)
-    edit room = if arc.head < arc.dependent { slot.room_left } else { slot.room_right }
-    room = max(room, unicode.display_width(arc.label) + 2)
+    slots[arc.dependent].arcs.push(at)
   }
 
   var over_gap: List<Int> = [0]
@@ -50,6 +43,13 @@ fn Layout.tag_width(self) -> Int { "[{@arcs.size}]".size }
 pub fn left_word(arc: Arc) -> Size { min(arc.head, arc.dependent) }
 pub fn right_word(arc: Arc) -> Size { max(arc.head, arc.dependent) }
 
+// The columns that a label needs between the ends of its bar, with a dash on each side.
+pub fn label_room(arc: Arc) -> Int { unicode.display_width(arc.label) + 2 }
+
+// A bar that has begun on a line, and can't end before the column `earliest_end`. If it ends in a
+// tag, it only needs that room if it has the arrowhead, since the label goes with that.
+type OpenBar { arc: Size, earliest_end: Int }
+
 // The words `start..end`, placed from left to right. An arc is drawn only on the lines that have
 // its ends, so one that passes over a whole line takes no row there.
 pub type Line {
@@ -57,8 +57,8 @@ pub type Line {
   pub readonly end: Size,
   pub readonly columns: List<Int> = [],  // This is where each word's slot begins.
   pub readonly text_end: Int = 0,
-  stems_end: Int? = none,
-  room_right: Int = 1,
+  stems_end: Int = 0,
+  open_bars: List<OpenBar> = [],
   most_over_a_gap: Int,
   passing: Int,  // This counts the arcs that have neither end on the line.
 }
@@ -74,13 +74,15 @@ pub fn Line.add_word(edit self, layout: Layout) {
   slot = layout.slots[@end]
   var column = if @columns.is_empty() { 0 } else { @text_end + 1 }
   if not slot.arcs.is_empty() {
-    margin = if layout.over_gap[@start] > 0 { some(layout.tag_width()) } else { none }
-    if (@stems_end else margin) is some(taken) {
-      column = max(column, taken + max(@room_right, slot.room_left) - slot.stems_offset())
-    }
-
+    column = max(column, @earliest_stem(layout) - slot.stems_offset())
     @stems_end = column + slot.stems_offset() + slot.arcs.size
-    @room_right = slot.room_right
+    word = @end
+    @open_bars.retain(bar => right_word(layout.arcs[bar.arc]) != word)
+    for arc in slot.arcs {
+      if left_word(layout.arcs[arc]) == word {
+        @open_bars.push(OpenBar { arc, earliest_end: @stems_end + label_room(layout.arcs[arc]) })
+      }
+    }
   }
 
   @columns.push(column)
@@ -90,12 +92,30 @@ pub fn Line.add_word(edit self, layout: Layout) {
   @passing -= slot.arcs.count(arc => left_word(layout.arcs[arc]) < @start)
 }
 
-pub fn Line.width(self, layout: Layout) -> Int {
-  if @stems_end is some(taken) and layout.over_gap[@end] > @passing {
-    max(@text_end, taken + @room_right + layout.tag_width())
-  } else {
-    @text_end
+// The next word's stems have to clear any tags, and the labels of the bars that end on it.
+fn Line.earliest_stem(self, layout: Layout) -> Int {
+  var column = if layout.over_gap[@start] > 0 { layout.tag_width() + 1 } else { 0 }
+  for at in layout.slots[@end].arcs {
+    arc = layout.arcs[at]
+    if arc.head < @start { column = max(column, layout.tag_width() + label_room(arc)) }
   }
+
+  for bar in @open_bars {
+    if right_word(layout.arcs[bar.arc]) == @end { column = max(column, bar.earliest_end) }
+  }
+
+  column
+}
+
+pub fn Line.width(self, layout: Layout) -> Int {
+  if @open_bars.is_empty() { return @text_end }
+
+  var tag_column = @stems_end + 1
+  for bar in @open_bars {
+    if layout.arcs[bar.arc].dependent < @end { tag_column = max(tag_column, bar.earliest_end) }
+  }
+
+  max(@text_end, tag_column + layout.tag_width())
 }
 
 // The rows that the line takes: its bars, their feet, its words and a blank one.
