@@ -182,3 +182,8 @@ test "a damaged drawing is read or refused, without a crash or a hang" (seed: u3
   damaged = chars.map(c => "{c}").join("")
   _ = tasks.isolated(limits: tasks.Limits { cpu: :total(1s) }, () => read(damaged.lines()).size)
 }
+
+test "a root mark's stem crosses a bar as any other does" {
+  crossing = each("|", "+", "┼", "-")
+  expect read(["     root", "+-a---{crossing}--+", "v     v  |", "x     yyyy"]) == "x<2:a yyyy"
+}
