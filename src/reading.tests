@@ -168,6 +168,12 @@ test "a tree is read back the same, however it's drawn" (seed: u32) {
   expect read(scribble(edit rng, tree).lines()) == describe(tree)
 }
 
+test "marking the root changes nothing, whatever its stem crosses" (seed: u32) {
+  var rng = random.new(seed)
+  tree = random_tree(edit rng, random_words(edit rng))
+  expect read(scribble(edit rng, tree, marks_root: true).lines()) == describe(tree)
+}
+
 test "a damaged drawing is read or refused, without a crash or a hang" (seed: u32) {
   var rng = random.new(seed)
   tree = random_tree(edit rng, random_words(edit rng))

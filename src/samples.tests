@@ -39,7 +39,7 @@ pub fn random_tree(edit rng: Rng, words: [Text]) -> Tree {
 }
 
 // Draws `tree` with random line breaks, spacing, heights and characters.
-pub fn scribble(edit rng: Rng, tree: Tree) -> Text {
+pub fn scribble(edit rng: Rng, tree: Tree, marks_root: Bool = false) -> Text {
   var drawing = "", start = 0
   while start < tree.words.size {
     end = if rng.chance(0.3) {
@@ -48,7 +48,9 @@ pub fn scribble(edit rng: Rng, tree: Tree) -> Text {
       start + 1 + rng.below(tree.words.size - start)
     }
 
-    drawing.add(scribble_line(edit rng, tree, start, end) + "\n")
+    var sheet = scribble_line(edit rng, tree, start, end)
+    if marks_root and start <= tree.root < end { sheet.mark_root(edit rng, tree.root - start) }
+    drawing.add(sheet.rows.map(row => row.join("") + "\n").join("") + "\n")
     start = end
   }
 
@@ -73,7 +75,7 @@ fn Sheet.write(edit self, row: Int, column: Int, text: Str) {
 const room = 14  // This is enough for a tag and a label.
 
 // An arc is known by its dependent, which is also its tag.
-fn scribble_line(edit rng: Rng, tree: Tree, start: Int, end: Int) -> Text {
+fn scribble_line(edit rng: Rng, tree: Tree, start: Int, end: Int) -> Sheet {
   var arcs = List<(Size, Size)>()
   for word in shuffled(edit rng, tree.words.size) {
     parent = tree.parents[word] else continue
@@ -129,7 +131,34 @@ fn scribble_line(edit rng: Rng, tree: Tree, start: Int, end: Int) -> Text {
     sheet.write(feet_row, column, if word == dependent { pick(edit rng, ["v", "▼"]) } else { "|" })
   }
 
-  sheet.rows.map(row => row.join("") + "\n").join("")
+  sheet
+}
+
+fn Sheet.cell(self, row: Int, column: Int) -> Str { @rows[row].get(column) else " " }
+
+// Writes "root" on top, and draws its stem down through the bars to the line's word number `word`.
+fn Sheet.mark_root(edit self, edit rng: Rng, word: Int) {
+  feet_row = @rows.size - 2
+  starts = List
+    .filled_by(@rows[feet_row + 1].size, column => column)
+    .filter(column => @cell(feet_row + 1, column) != " " and @cell(feet_row + 1, column - 1) == " ")
+  var stem = starts[word]
+  while @cell(feet_row, stem) != " " { stem += 1 }
+
+  for row in 0..feet_row {
+    (left, here, right) = (@cell(row, stem - 1), @cell(row, stem), @cell(row, stem + 1))
+    is_in_label = [left, right].all(cell => "a" <= cell <= "z")
+    if is_in_label or here is not " " | "-" | "─" { continue }
+
+    // Beside any other mark, a + could be a corner.
+    var choices: List<Text> = if here == " " { ["│"] } else { ["|", "┼", "-"] }
+    if left is "-" | "─" and right is "-" | "─" { choices.push("+") }
+    @write(row, stem, pick(edit rng, choices))
+  }
+
+  @write(feet_row, stem, pick(edit rng, ["v", "|"]))
+  @rows.insert(0, [])
+  @write(0, stem - rng.below(4), "root")
 }
 
 // Builds a tree from words such as `the<2:det`, whose heads count from 1. The root has no `<`.
