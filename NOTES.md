@@ -37,7 +37,8 @@
 - Words that start with `#`, or a lone `===`, have to be indented to be read as words.
 - Where either of us has a word of only underscores, both need the same number of underscores
   between the letters on each side of it.
-- A root mark's stem has to show as `|` or an arrowhead in the very next row, even on a bar.
+- Where a root mark's stem first shows, it can be a `+` only between two dashes. Elsewhere that `+`
+  could be a corner, so the drawing is refused.
 - The table gives the root the head 0 and the label `root`.
 - A disputed root is listed but not drawn, as it isn't an arc and would cost a row.
 - Two arcs that differ only in their labels are redrawn as one, with both labels.

@@ -36,12 +36,12 @@ pub fn read_canopy(rows: [Row]) -> Canopy {
   claim if succeeds { has_own_stems(result) }
 
   var canopy = Canopy()
-  for at in 0..rows.size - 1 { canopy.add_row(rows[at], rows[at + 1]) }
+  for at in 0..rows.size - 1 { canopy.add_row(rows[at], rows[at + 1..]) }
 
   canopy
 }
 
-fn Canopy.add_row(edit self, row: Row, below: Row) {
+fn Canopy.add_row(edit self, row: Row, below: [Row]) {
   claim if succeeds { follows_row(old self, row, self) }
   claim if succeeds and has_own_stems(old self) { has_own_stems(self) }
 
@@ -81,7 +81,7 @@ fn is_root_mark(row: Row, start: Size) -> Bool {
 }
 
 // Finds the stem that starts below the root mark at `start`, and returns the mark's last column.
-fn Canopy.add_root_mark(edit self, row: Row, start: Size, below: Row) -> Size {
+fn Canopy.add_root_mark(edit self, row: Row, start: Size, below: [Row]) -> Size {
   proved require is_root_mark(row, start)
   claim if succeeds and has_own_stems(old self) { has_own_stems(self) }
   claim every above: Canopy {
@@ -92,15 +92,7 @@ fn Canopy.add_root_mark(edit self, row: Row, start: Size, below: Row) -> Size {
 
   end = start + root_mark.size
   @refuse_stems(row, start, end)
-  var uprights = List<Size>(), arrowheads = List<Size>()
-  for column in start..end {
-    if mark_at(below, column) == :upright { uprights.push(column) }
-    if is_arrowhead(below.cell(column)) { arrowheads.push(column) }
-  }
-
-  // Beside an upright, a v can only be a letter of a label that the stem passes.
-  stems = if uprights.is_empty() { arrowheads } else { uprights }
-  [stem] = stems else fail row.refusal(start, :bad_root_mark)
+  stem = find_root_stem(below, start) else fail row.refusal(start, :bad_root_mark)
   @stems.add(stem)
   @root_stems.push(stem)
   prove every column: Size {
@@ -110,6 +102,40 @@ fn Canopy.add_root_mark(edit self, row: Row, start: Size, below: Row) -> Size {
   }
 
   end - 1
+}
+
+// Looks down from the mark at `start` to the first row where a stem shows, since it may start out
+// behind a bar. Returns none unless there's just one. The last of `below` is the row of feet.
+fn find_root_stem(below: [Row], start: Size) -> Size? {
+  claim if result is some(stem) { start <= stem < start + root_mark.size }
+
+  var columns = List<Size>.filled_by(root_mark.size, offset => start + offset)
+  for at, row in below {
+    invariant every column in columns { start <= column < start + root_mark.size }
+
+    // Above the feet, a v can only be a letter of a label.
+    is_last = at == below.size - 1
+    stems = columns.filter(
+      column => shows_stem(row, column) or (is_last and is_arrowhead(row.cell(column)))
+    )
+    if not stems.is_empty() {
+      return if stems.size == 1 { stems[0] } else { none }
+    }
+
+    // Below a corner, a stem is that corner's.
+    columns.retain(column => mark_at(row, column) is :dash | :text | :blank)
+  }
+
+  none
+}
+
+// A + could be a corner, unless the bar runs on at both sides of it.
+fn shows_stem(row: Row, column: Size) -> Bool {
+  match mark_at(row, column) {
+    :upright | :crossing => true
+    :plus => mark_at(row, column - 1) == :dash and mark_at(row, column + 1) == :dash
+    else => false
+  }
 }
 
 // A stem can't pass behind a tag or a root mark.

@@ -3,11 +3,9 @@ import unicode
 // Describes the bars in `rows`, or else where and why they're refused.
 fn bars_in(rows: [Str]) -> Text {
   var canopy = Canopy()
-  for index, text in rows {
-    canopy.add_row(
-      Row(index + 1, text),
-      Row(index + 2, rows.get(index + 1) else ""),
-    ) catch refusal {
+  drawn = List.filled_by(rows.size, index => Row(index + 1, rows[index]))
+  for index, row in drawn {
+    canopy.add_row(row, drawn[index + 1..]) catch refusal {
       return "{refusal.place.line}:{refusal.place.column} {refusal.fault}"
     }
   }
@@ -94,7 +92,7 @@ test "whatever symbol a bar is drawn with, it's refused or has just its own labe
 
     var canopy = Canopy()
     row = "┌{"{c}".repeat(before)}{label}{"{c}".repeat(after)}┐"
-    canopy.add_row(Row(1, row), Row(2, "")) catch _ { continue }
+    canopy.add_row(Row(1, row), []) catch _ { continue }
     expect canopy.bars.filter_map(bar => bar.label).join("") == label
   }
 }

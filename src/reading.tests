@@ -193,3 +193,8 @@ test "a root mark's stem crosses a bar as any other does" {
   crossing = each("|", "+", "┼", "-")
   expect read(["     root", "+-a---{crossing}--+", "v     v  |", "x     yyyy"]) == "x<2:a yyyy"
 }
+
+test "a corner below a root mark is never taken for its stem" {
+  expect read(["  root", each("+-a-+", "┌─a─┐"), "v   |", "x   y"])
+    == `1:3: "root" needs exactly one stem right below it`
+}
