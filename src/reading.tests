@@ -198,3 +198,7 @@ test "a corner below a root mark is never taken for its stem" {
   expect read(["  root", each("+-a-+", "┌─a─┐"), "v   |", "x   y"])
     == `1:3: "root" needs exactly one stem right below it`
 }
+
+test "files that each start with a byte-order mark can be joined" {
+  expect read(["\u{feff}#one", "x", "===", "\u{feff}#two", "y"]) == "x / y"
+}
