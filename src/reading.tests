@@ -202,3 +202,13 @@ test "a corner below a root mark is never taken for its stem" {
 test "files that each start with a byte-order mark can be joined" {
   expect read(["\u{feff}#one", "x", "===", "\u{feff}#two", "y"]) == "x / y"
 }
+
+test "an invisible character changes nothing in a comment or a divider either" {
+  invisible = each('\u{feff}', '\u{200b}', '\u{200d}', '\u{200e}', '\u{200f}', '\u{2060}')
+  file = "#a\n===\nx\n# b\n==={each("", " ", "\u{a0}", "\u{3000}")}\n #c\n====\n==\n"
+  for at in 0..=file.char_count() {
+    var chars = file.char_list()
+    chars.insert(at, invisible)
+    expect read(chars.map(c => "{c}").join("").lines()) == "x / #c / =="
+  }
+}
