@@ -32,7 +32,8 @@
 - A stem over a space belongs to a word only if the stems that it touches stand on just that word.
 - Case matters in words and labels. How an accent was typed doesn't.
 - Invisible characters take no column, don't divide words and aren't letters in a comparison.
-  They don't change a bar, a stem or an arrowhead. Control characters are refused.
+  They don't change a bar, a stem, an arrowhead, a comment or a divider. A soft hyphen does take a
+  column, as in a terminal. Control characters are refused.
 - Columns follow the order of the file, so a right-to-left script is read in its logical order.
 - Words that start with `#`, or a lone `===`, have to be indented to be read as words.
 - Where either of us has a word of only underscores, both need the same number of underscores

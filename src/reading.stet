@@ -1,5 +1,6 @@
 // Reads a file of drawings. A blank line ends a line of a sentence, === ends the sentence, and #
 // starts a comment.
+import unicode
 import ./cells { Row }
 import ./refusal { Place, Refusal }
 import ./sentence { trace_sentence }
@@ -7,7 +8,7 @@ import ./tree { Tree }
 
 pub fn read_sentences(file: Str) -> List<Tree> {
   var trees = List<Tree>(), first_line = 1
-  lines = file.trim_prefix("\u{feff}").lines()
+  lines = file.lines()
   for section in lines.split_where(line => is_divider(line)) {
     if read_sentence(section, first_line) is some(tree) { trees.push(tree) }
     first_line += section.size + 1
@@ -21,14 +22,20 @@ pub fn read_sentences(file: Str) -> List<Tree> {
 }
 
 fn is_divider(line: Str) -> Bool {
-  line.starts_with("===") and line.trim_end().trim_chars("=") == ""
+  (rule, rest) = unicode.split_prefix_where(line, c => c == '=' or unicode.is_default_ignorable(c))
+  rule.count("=") >= 3 and rest.chars.all(c => c.is_space() or unicode.is_default_ignorable(c))
+}
+
+// A byte-order mark, or a mark of the text's direction, may come before the #.
+fn is_comment(line: Str) -> Bool {
+  line.chars.first_where(c => not unicode.is_default_ignorable(c)) == '#'
 }
 
 // Returns none if there are only blank lines and comments.
 fn read_sentence(lines: [Str], first_line: Int) -> Tree? {
   var rows = List<Row>()
   for index, line in lines {
-    if not line.starts_with("#") { rows.push(Row(first_line + index, line)) }
+    if not is_comment(line) { rows.push(Row(first_line + index, line)) }
   }
 
   blocks = rows.split_where(row => row.is_blank()).filter(block => not block.is_empty())
