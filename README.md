@@ -61,7 +61,8 @@ Use UTF-8, a fixed-width font and no tabs. Wide characters such as 猫 take two 
   a tag such as `[1]`, and pick it up with the same tag at any height. Its label can be on either
   part, and it needn't be drawn on the lines between. See [examples/ben.txt](examples/ben.txt).
 - **Spaces divide words,** so write `New_York` to make one word of two.
-- A line that starts with `#` is a comment, and a line of `===` separates sentences.
+- A line that starts with `#` is a comment, and a line of `===` separates sentences. So indent a
+  drawing whose first word starts with `#`.
 
 ## What counts as a disagreement
 Both files need the same sentences in the same order, with the same letters apart from spaces and
@@ -84,7 +85,8 @@ Proved, for every call that returns:
   dependent. No mark is skipped. [src/bars_spec.stet](src/bars_spec.stet) and
   [src/sentence_spec.stet](src/sentence_spec.stet) say what "drawn" means. The proof starts from
   rows of columns, so cutting the file into those is only tested. So are which characters count as
-  which marks, reading the text of a word, tag or label, and checking a root mark.
+  which marks, reading the text of a word, tag or label, and finding and checking a root mark's
+  stem.
 - Two sentences are compared exactly when they have the same letters, and each word is placed at its
   own letters.
 - Two trees over the same words agree exactly when each word has the same head and label. A tree
@@ -96,15 +98,19 @@ Proved, for every call that returns:
 - A comparison that ends without trouble exits with 1 if a word of any sentence is disputed, and
   otherwise with 0. Pairing up the two files' sentences is only tested.
 - The bars that are packed for one line never run into each other, and no packing has fewer rows.
+  Working out how far each bar reaches, and drawing it, are only tested.
 
 Only tested:
-- That a good drawing isn't refused: random trees, drawn with random crossings, heights and line
-  breaks, are read back, and every tree of up to five words passes the check for being one.
+- That a good drawing isn't refused: random trees, drawn with random crossings, heights, line
+  breaks and root marks, are read back, and every tree of up to five words passes the check for
+  being one.
 - That a damaged drawing is refused at the line and column of its fault, without a crash. An
   independent slow reader says which ones still show a tree, and those have to give that tree.
-- The rule for words that were divided differently, against a slow model.
+- The rule for words that were divided differently, against a slow model, and that one text is
+  compared wherever its spaces are, even among blanks.
 - That the redrawing has just the disputed arcs, and can be traced back to them.
-- That no other line breaks take fewer rows, with the spacing that the program uses.
+- That no other line breaks take fewer rows, with the spacing that the program uses, and that words
+  aren't spread out where their labels already fit. A tighter drawing by hand may still save rows.
 - The printed tables, counts and messages, exit code 2, and inputs of 50,000 words or 1,000 nested
   arcs.
 
