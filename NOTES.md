@@ -1,22 +1,7 @@
 # Notes
 
 ## Open questions
-- SPEC.md gives no notation, so this program has its own, in plain text. README.md describes it.
-- Is dividing a word differently a disagreement in itself? For now it's listed, but not counted.
-- If one annotator divides a word and attaches both parts elsewhere (`do` and `n't`, each to the
-  verb), the other couldn't have drawn both arcs. For now the extra arc is a disagreement, since
-  hiding it seemed worse than showing it. But if both arcs have the label of the other's one, as
-  with `? !` against `?!`, both are agreed.
-- Should a division that changes the letters (`du` against `de le`) be compared? For now it's
-  refused as a different sentence, since matching those words would be a guess. So is a division
-  inside a Hangul syllable (`간다` against `가 ㄴ다`).
-- Do two labels differ if only one has a joiner? For now they do where it follows a letter that
-  isn't ASCII, since it changes how a script such as Persian looks. Elsewhere it's dropped.
-- Should a `#` line right below a row of stems be refused? For now it's a comment, even if it was
-  meant as words. Nearly always the drawing is then refused, but if its last two rows are just stems,
-  the lower is read as the words. A gloss below a real word `v` or `|` looks the same.
-- Should a label be refused for one symbol at the end of its bar? For now `+=obj=+` has the label
-  `=obj=`, since `=DAT` and `adj.` are real labels.
+None.
 
 ## Rules that must always hold
 1. In an accepted sentence, every word but the root has exactly one parent, and there are no cycles.
@@ -26,6 +11,10 @@
 4. A real disagreement is never hidden, even where we divided the words differently.
 5. The redrawing shows every disputed arc and no other, in as few rows as possible.
 6. A drawing that can't be traced is refused with its line and column, and is never guessed at.
+7. Whatever `draw` or `conllu` prints reads back as the same sentences, with the same words, heads,
+   labels and comments, at any width and in either style.
+8. A list is accepted only if each sentence is one tree. A tree gives the same table, disagreements
+   and drawing whether it came from a list or a drawing.
 
 ## Other rules
 - A run stops at the first refusal, and then prints nothing on standard output.
@@ -34,16 +23,26 @@
 - Every arc needs a label. It may have single spaces and hyphens inside it, but no `+ | [ ]`.
 - A label can't start or end with what looks like more of its bar: any other dash or box character,
   or a symbol that's repeated up to the bar's end. So `+==obj==+` is refused, but not `+-obj??-+`.
+  One symbol isn't a line, so `+=obj=+` has the label `=obj=`, as `=DAT` and `adj.` are real labels.
 - A label that's repeated on several parts of one arc has to be the same on each.
 - A tag can be used again once its arc has been picked up, even on the same line.
 - Rounded corners, en and em dashes, and `V ▾ ↓` are read too. Branches such as `┬` are refused.
 - A stem over a space belongs to a word only if the stems that it touches stand on just that word.
 - Case matters in words and labels. How an accent was typed doesn't.
+- A joiner makes two labels differ where it follows a letter that isn't ASCII, since it changes how
+  a script such as Persian looks. Elsewhere it's dropped.
 - Invisible characters take no column, don't divide words and aren't letters in a comparison.
   They don't change a bar, a stem, an arrowhead, a comment or a divider. A soft hyphen does take a
   column, as in a terminal. Control characters are refused.
 - Columns follow the order of the file, so a right-to-left script is read in its logical order.
 - A lone `===` has to be indented to be read as a word.
+- A `#` line is a comment even right below a row of stems. If the last two rows above it are just
+  stems, the lower is then read as the words.
+- Dividing a word differently is listed, but isn't a disagreement in itself.
+- If one of us divides a word and attaches both parts elsewhere (`do` and `n't`, each to the verb),
+  the extra arc is a disagreement, unless both have the label of the other's one arc.
+- A division that changes the letters (`du` against `de le`), or falls inside a Hangul syllable
+  (`간다` against `가 ㄴ다`), is refused as a different sentence.
 - Where either of us has a word of only underscores, both need the same number of underscores
   between the letters on each side of it.
 - Where a root mark's stem first shows, it can be a `+` only between two dashes. Elsewhere that `+`
@@ -57,3 +56,17 @@
   and a stem may pass behind a label.
 - In a redrawing, stems are centered on their word, and a label is on the line with its arrowhead.
   Words are spread out only to make room for stems, labels and tags.
+- A file is a list if its first line that's neither blank nor a comment starts with a digit from 0
+  to 9 and has a tab inside it. Tabs at the end of that line don't count, as a drawing may have them.
+- A list may mix lines of four and ten fields. A skipped line may have any number.
+- A list is refused at column 1 for a wrong count of fields. It's refused at the field for a number
+  out of order, a head that's neither 0 nor a word of the sentence, and a word or label that no
+  drawing could hold. A second root is refused at its head, and a cycle at its earliest word's head.
+- A field starts right after its tab, even if spaces come first. A tab is one column.
+- A label in a list has to be whole, so `-obj` is refused, and isn't read as `obj`.
+- `draw` lays a tree out as a redrawing is, with plain labels and no root mark. A line of words that
+  would be taken for a comment or a divider is indented by one space, with its arcs, and that space
+  counts toward the width. Wherever else that layout wouldn't read back, reading back wins.
+- A sentence's comments are those between the same dividers, or in a list the same blank lines.
+  Comments with no sentence there go with the next one, or else with the last.
+- Comments are printed as written, but without any byte-order mark or a CR at the end.
