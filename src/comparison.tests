@@ -72,8 +72,8 @@ test "an underscore, an invisible character or the way that an accent was typed 
 test "two drawings of one tree never disagree" (seed: u32) {
   var rng = random.new(seed)
   tree = random_tree(edit rng, random_words(edit rng))
-  first = read_sentences(scribble(edit rng, tree))[0]
-  second = read_sentences(scribble(edit rng, tree))[0]
+  first = read_sentences(scribble(edit rng, tree))[0].tree
+  second = read_sentences(scribble(edit rng, tree))[0].tree
   expect compare(first, second).is_agreed()
 }
 

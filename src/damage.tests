@@ -9,7 +9,7 @@ import ./slow_reading { Traced, screen_cells, slow_trace }
 fn check_reading(drawing: Str) {
   expected = slow_trace(drawing) catch _ { Traced {} }
   file = "# The lines of this sentence count too.\nFine\n\n===\n{drawing}"
-  trees = read_sentences(file) catch refusal {
+  trees = read_sentences(file).map(sentence => sentence.tree) catch refusal {
     expect not expected.is_tree()
     expect 5 <= refusal.place.line <= file.lines().size and refusal.place.column >= 1
     expect points_at_fault(file.lines(), refusal)

@@ -26,8 +26,8 @@ test "what's drawn reads back as the same tree" (seed: u32, style: Style, width:
   var rng = random.new(seed)
   tree = random_tree(edit rng, random_words(edit rng))
   read_back = read_sentences(draw(tree.words, arcs_of(tree), style, width))
-  expect read_back.size == 1 and read_back[0].words == tree.words
-  expect read_back[0].parents == tree.parents
+  expect read_back.size == 1 and read_back[0].tree.words == tree.words
+  expect read_back[0].tree.parents == tree.parents
 }
 
 test "an arc that leaves its line is tagged, and skips the lines that it only passes" {
@@ -140,5 +140,5 @@ test "a sentence whose labels fit between its words isn't spread out or broken" 
   sentence = words.join(" ")
   drawing = draw(words, arcs, :ascii, sentence.size)
   expect drawing.lines().last() == some(sentence[..])
-  expect arcs_of(read_sentences(drawing)[0]) == arcs
+  expect arcs_of(read_sentences(drawing)[0].tree) == arcs
 }

@@ -4,9 +4,8 @@ import io
 import printf
 import system
 import ./comparison { Comparison, compare, has_dispute }
-import ./reading { read_sentences }
+import ./reading { CommentedTree, read_sentences }
 import ./report { report }
-import ./tree { Tree }
 import ./word_table { word_table }
 
 // Reads grammar arcs that are drawn above sentences.
@@ -31,7 +30,7 @@ type Trouble { message: Text }
 const disagreement_code: u8 = 1
 const trouble_code: u8 = 2
 
-fn read_drawings(file: cli.FileOrDash) -> List<Tree> {
+fn read_file(file: cli.FileOrDash) -> List<CommentedTree> {
   bytes = io.reader_or_stdin(file.path()).read_all() catch e {
     fail Trouble { message: e.unquoted() }
   }
@@ -48,16 +47,16 @@ fn compare_files(a: cli.FileOrDash, b: cli.FileOrDash) -> List<Comparison> {
     fail Trouble { message: "only one file can be standard input" }
   }
 
-  first = read_drawings(a)
-  second = read_drawings(b)
+  first = read_file(a)
+  second = read_file(b)
   if first.size != second.size {
     count = first.size.with_noun("sentence", "sentences")
     fail Trouble { message: "{a.text()} has {count}, but {b.text()} has {second.size}" }
   }
 
   var comparisons = List<Comparison>()
-  for at, tree in first {
-    comparisons.push(compare(tree, second[at]) catch different {
+  for at, sentence in first {
+    comparisons.push(compare(sentence.tree, second[at].tree) catch different {
       fail Trouble {
         message: "sentence {at + 1} isn't spelled the same in both files: "
           + "{a.text()} has {quoted(different.first_word)} "
@@ -88,7 +87,7 @@ fn run(command: Command) -> u8 {
 
   match command {
     :table(file) => {
-      print(read_drawings(file).map(tree => word_table(tree)).join("\n"))
+      print(read_file(file).map(sentence => word_table(sentence.tree)).join("\n"))
       0
     }
     :compare(a, b, look) => {

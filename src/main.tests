@@ -4,6 +4,7 @@ import server/scenarios { CommandResult, run_command, start_command, write_file 
 import ./samples { arcs_of, random_division, random_tree, random_words, scribble }
 import ./slow_comparison { slow_disputes }
 import ./slow_reading { slow_trace }
+import ./tree { Tree }
 
 const ana: [u8] = embed "../examples/ana.txt"
 const ben: [u8] = embed "../examples/ben.txt"

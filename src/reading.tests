@@ -4,11 +4,11 @@ import ./samples { random_tree, random_words, scribble }
 
 // Describes each word as `word<head:label`, with heads counted from 1, or else gives the refusal.
 fn read(lines: [Str]) -> Text {
-  trees = read_sentences(lines.join("\n")) catch refusal {
+  sentences = read_sentences(lines.join("\n")) catch refusal {
     return "{refusal.place.line}:{refusal.place.column}: {refusal.fault.message()}"
   }
 
-  trees.map(tree => describe(tree)).join(" / ")
+  sentences.map(sentence => describe(sentence.tree)).join(" / ")
 }
 
 fn describe(tree: Tree) -> Text {
@@ -211,4 +211,24 @@ test "an invisible character changes nothing in a comment or a divider either" {
     chars.insert(at, invisible)
     expect read(chars.map(c => "{c}").join("").lines()) == "x / #c / =="
   }
+}
+
+fn comments_in(file: Str) -> Text {
+  read_sentences(file).map(sentence => sentence.comments.join(",")).join(" / ")
+}
+
+test "a sentence has the comments above, inside and below its drawing" {
+  expect comments_in("#1\n\n+a+\n#2\nv |\nx y\n#3\n\n#4\n===\nz\n===\n#5\nz")
+    == "#1,#2,#3,#4 /  / #5"
+}
+
+test "comments with no sentence go with the next one, or else with the last" {
+  expect comments_in("#1\n===\n#2\nx\n===\n#3\n===\ny\n#4\n===\n#5\n===\n#6")
+    == "#1,#2 / #3,#4,#5,#6"
+}
+
+test "a comment is kept as written, but for byte-order marks and its line's ending" {
+  expect comments_in("\u{200f}#\te\u{301} \r b  \nx") == "\u{200f}#\te\u{301} \r b  "
+  expect comments_in("x\n\u{feff}# a\u{feff}b{each("\r\n", "\r\r\n", "\r", "\r\u{feff}\n")}")
+    == "# ab"
 }
