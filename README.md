@@ -45,7 +45,7 @@ Build it with `stet release -o out/arcs`.
     Disagreements in 1 of 1 sentence.
 
 `compare` takes `--width N` (80 by default) and `--ascii`. A file may be `-`, for standard input.
-The exit code is 0 if all is well, 1 if there are disagreements, and 2 for a refused drawing or any
+The exit code is 0 if all is well, 1 if there are disagreements, and 2 for a refused file or any
 other trouble.
 
 ## How to draw
@@ -63,6 +63,21 @@ Use UTF-8, a fixed-width font and no tabs. Wide characters such as 猫 take two 
 - **Spaces divide words,** so write `New_York` to make one word of two.
 - A line that starts with `#` is a comment, and a line of `===` separates sentences. So indent a
   drawing whose first word starts with `#`.
+
+## Word lists
+Every command takes a word list wherever it takes a drawing, so `compare` may have one of each. A
+list can be saved from a spreadsheet, or be in CoNLL-U, the format of treebanks and parsers. A file
+is a list if its first line that's neither blank nor a comment starts with a digit and has a tab
+inside it, so leave out any row of headings.
+
+- **Each word has a line of fields,** divided by tabs. There are either four (number, word, head,
+  label) or CoNLL-U's ten, of which only the 1st, 2nd, 7th and 8th are used.
+- **Each sentence's words are numbered** 1, 2, 3 and so on. The head 0 marks the root, whose label
+  is ignored.
+- **Blank lines end a sentence,** even if they have tabs. A line that starts with `#` is a comment.
+  Lines numbered like `1-2` or `1.1` are skipped.
+- **Spaces around a field are dropped,** and each space inside a word becomes `_`. Words and labels
+  otherwise mean what they would in a drawing, so a label such as `obj|obl` is refused.
 
 ## What counts as a disagreement
 Both files need the same sentences in the same order, with the same letters apart from spaces and

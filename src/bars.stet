@@ -251,6 +251,16 @@ fn read_label(row: Row, start: Size, end: Size) -> Text? {
   label
 }
 
+// Returns the label that `text` would be on a bar, or none if no bar could have all of it as one.
+pub fn as_label(text: Str) -> Text? {
+  row = Row(1, "- {text} -") catch _ { return none }
+  for column in 1..row.cells.size - 1 {
+    if not is_off_the_line(row, column) { return none }
+  }
+
+  read_label(row, 0, row.cells.size) catch _ { none }
+}
+
 // A line that's drawn with some other character would pass for part of the label, which would then
 // change with the bar's length. Any symbol can make a line, by being repeated from the bar's end.
 fn starts_as_line(label: [Str], touches_end: Bool) -> Bool {

@@ -40,7 +40,7 @@ fn without_invisible_end(cell: Str) -> Str {
   if is_plain and rest.chars.all(c => unicode.is_default_ignorable(c)) { seen } else { cell }
 }
 
-fn is_blank(c: Char) -> Bool { c.is_space() and not c.is_unsafe_to_print() }
+pub fn is_blank(c: Char) -> Bool { c.is_space() and not c.is_unsafe_to_print() }
 
 pub fn Row.is_blank(self) -> Bool { @cells.all(cell => cell == " ") }
 

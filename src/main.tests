@@ -318,3 +318,40 @@ test "a blank is compared, whether or not it's parted from its punctuation" with
     }
   })
 }
+
+test "a drawing is compared with a word list" with scenarios {
+  with_tool(() => {
+    write_file("ana.txt", "+-nsubj-+ +--obj--+\nv       | |       v\nWe      visit   New_York\n")
+    write_file(
+      "parser.conllu",
+      "1\tWe\twe\tPRON\t_\t_\t2\tnsubj\t_\t_\n2\tvisit\tvisit\tVERB\t_\t_\t0\tROOT\t_\t_\n"
+        + "3\tNew York\tNew York\tPROPN\t_\t_\t2\tobl\t_\t_\n\n",
+    )
+    stdout = """
+      A: ana.txt
+      B: parser.conllu
+
+      Sentence 1
+
+      by  #  word      head  head word  label
+      A   3  New_York     2  visit      obj
+      B   3  New_York     2  visit      obl
+
+           ┌─A:obj B:obl─┐
+           │             ▼
+      We visit        New_York
+
+      Disagreements in 1 of 1 sentence.
+
+      """
+    expect run_command("compare ana.txt parser.conllu") == CommandResult { exit_code: 1, stdout }
+  })
+}
+
+test "a bad list is refused as a drawing is" with scenarios {
+  with_tool(() => {
+    write_file("either.tsv", "1\teat\t0\troot\n2\trice\t1\tobj|obl\n")
+    expect run_command("table either.tsv")
+      == trouble(`either.tsv:2:10: no drawing could hold the label "obj|obl"`)
+  })
+}

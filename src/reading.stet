@@ -1,10 +1,11 @@
-// Reads a file of drawings. A blank line ends a line of a sentence, === ends the sentence, and #
-// starts a comment.
+// Reads a file of drawings or a word list. In a drawing, a blank line ends a line of a sentence and
+// === ends the sentence. In a list, a blank line ends the sentence. In both, # starts a comment.
 import ./cells { Row }
 import ./file_lines { comment_text, is_comment, is_divider }
 import ./refusal { Place, Refusal }
 import ./sentence { trace_sentence }
 import ./tree { Tree }
+import ./word_list { is_empty_line, is_word_list, read_list }
 
 pub data CommentedTree { comments: List<Text>, tree: Tree }
 
@@ -12,12 +13,15 @@ pub data CommentedTree { comments: List<Text>, tree: Tree }
 pub fn read_sentences(file: Str) -> List<CommentedTree> {
   var sentences = List<CommentedTree>(), comments = List<Text>(), first_line = 1
   lines = file.lines()
-  for section in lines.split_where(line => is_divider(line)) {
+  is_list = is_word_list(lines)
+  sections = lines.split_where(line => if is_list { is_empty_line(line) } else { is_divider(line) })
+  for section in sections {
     for line in section {
       if is_comment(line) { comments.push(comment_text(line)) }
     }
 
-    if read_drawing(section, first_line) is some(tree) {
+    found = if is_list { read_list(section, first_line) } else { read_drawing(section, first_line) }
+    if take found is some(tree) {
       sentences.push(CommentedTree { comments: replace(edit comments, []), tree })
     }
 

@@ -1,23 +1,14 @@
 import random
 import tasks
-import ./samples { random_tree, random_words, scribble }
+import ./samples { describe, random_tree, random_words, scribble }
 
-// Describes each word as `word<head:label`, with heads counted from 1, or else gives the refusal.
+// Describes the sentences, or else gives the refusal.
 fn read(lines: [Str]) -> Text {
   sentences = read_sentences(lines.join("\n")) catch refusal {
     return "{refusal.place.line}:{refusal.place.column}: {refusal.fault.message()}"
   }
 
   sentences.map(sentence => describe(sentence.tree)).join(" / ")
-}
-
-fn describe(tree: Tree) -> Text {
-  var words = copy tree.words
-  for word, parent in tree.parents {
-    if parent is some(known) { words[word].add("<{known.word + 1}:{known.label}") }
-  }
-
-  words.join(" ")
 }
 
 test "arcs nest and cross" {

@@ -1,4 +1,4 @@
-// The reasons why a drawing is refused, and where.
+// The reasons why a drawing or a word list is refused, and where.
 
 // Both count from 1, and the column is one on the screen, so a wide character takes two.
 pub data Place { line: Int, column: Int }
@@ -31,6 +31,11 @@ pub type Fault =
   | bad_root_mark
   | root_has_parent(word: Text, parent: Text)
   | no_sentence
+  | field_count(Int)
+  | out_of_order(expected: Int)
+  | bad_head
+  | bad_word(Text)
+  | bad_label(Text)
 
 pub fn Fault.message(self) -> Text {
   match self {
@@ -62,5 +67,10 @@ pub fn Fault.message(self) -> Text {
     :root_has_parent(word, parent) =>
       "\"{word}\" is marked as the root, but depends on \"{parent}\""
     :no_sentence => "there is no sentence in this file"
+    :field_count(count) => "a word needs 4 or 10 fields, divided by tabs, but this line has {count}"
+    :out_of_order(expected) => "this should be word number {expected}"
+    :bad_head => "a head is 0 or the number of a word in this sentence"
+    :bad_word(text) => "no drawing could hold the word \"{text}\""
+    :bad_label(text) => "no drawing could hold the label \"{text}\""
   }
 }

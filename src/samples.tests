@@ -161,6 +161,32 @@ fn Sheet.mark_root(edit self, edit rng: Rng, word: Int) {
   @write(0, stem - rng.below(4), "root")
 }
 
+// Writes `tree` as a word list, with random padding, skipped lines and counts of fields.
+pub fn list_out(edit rng: Rng, tree: Tree) -> Text {
+  var list = ""
+  for at, parent in tree.parents {
+    if rng.chance(0.2) { list.add("{at + 1}-{at + 2}\tskipped\n") }
+
+    word = tree.words[at].replace("_", pick(edit rng, ["_", " "]))
+    head = if parent is some(known) { "{known.word + 1}" } else { "0" }
+    label = parent?.label else pick(edit rng, labels)
+    fields: List<Text> = if rng.chance(0.5) {
+      [word, head, label]
+    } else {
+      [word, "lemma", "X", "", "A=b|C=d", head, label, "9:x", "_"]
+    }
+
+    list.add("{at + 1}")
+    for field in fields {
+      list.add("\t{" ".repeat(rng.below(2))}{field}{" ".repeat(rng.below(2))}")
+    }
+
+    list.add(pick(edit rng, ["\n", "\r\n"]))
+  }
+
+  list
+}
+
 // Builds a tree from words such as `the<2:det`, whose heads count from 1. The root has no `<`.
 pub fn parse_tree(text: Str) -> Tree {
   var words = List<Text>(), arcs = List<Arc>()
@@ -176,6 +202,16 @@ pub fn parse_tree(text: Str) -> Tree {
   }
 
   Tree(words, arcs) catch _ { panic("a sample is a tree") }
+}
+
+// Describes each word as `word<head:label`, with heads counted from 1.
+pub fn describe(tree: Tree) -> Text {
+  var words = copy tree.words
+  for word, parent in tree.parents {
+    if parent is some(known) { words[word].add("<{known.word + 1}:{known.label}") }
+  }
+
+  words.join(" ")
 }
 
 // Divides `letters` into words at random.

@@ -6,7 +6,7 @@ import ./cells { Row }
 import ./drawn_line { DrawnLine, is_line_of, read_line }
 import ./feet { Foot, Word }
 import ./refusal { Place, Refusal }
-import ./tree { Arc, NotATree, Tree }
+import ./tree { Arc, NotATree, Tree, cycle_from_earliest }
 
 // An arc that has been followed from its left end, but not yet to its right one.
 type Trail { place: Place, start: Foot, label: Text? }
@@ -190,21 +190,10 @@ fn Sentence.explain(self, reason: NotATree) -> Refusal {
       fault: :two_roots(@text(first), @text(second)),
     }
     :cycle(word) => {
-      first = @cycle_through(word).min() else panic("a cycle has a word")
-      Refusal {
-        place: @words[first].place,
-        fault: :cycle(@cycle_through(first).map(each => @text(each))),
-      }
+      cycle = cycle_from_earliest(@arcs, word)
+      Refusal { place: @words[cycle[0]].place, fault: :cycle(cycle.map(each => @text(each))) }
     }
   }
-}
-
-// Lists the words of a cycle in the direction of its arrows, from `start` back to `start`.
-fn Sentence.cycle_through(self, start: Size) -> List<Size> {
-  heads = Map.of(@arcs, arc => (arc.dependent, arc.head))
-  var path: List<Size> = [start, heads[start]]
-  while path[path.size - 1] != start { path.push(heads[path[path.size - 1]]) }
-  path.reversed()
 }
 
 fn Sentence.text(self, word: Size) -> Text { @words[word].text }

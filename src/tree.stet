@@ -118,6 +118,19 @@ fn parent_of(parents: [Parent?], word: Size) -> Size {
   parents[word]?.word else panic("a word with no parent has depth 0")
 }
 
+// Lists the cycle that `word` is on in the direction of its arrows, from its earliest word back to
+// it.
+pub fn cycle_from_earliest(arcs: [Arc], word: Size) -> List<Size> {
+  cycle_through(arcs, cycle_through(arcs, word).min() else panic("a cycle has a word"))
+}
+
+fn cycle_through(arcs: [Arc], start: Size) -> List<Size> {
+  heads = Map.of(arcs, arc => (arc.dependent, arc.head))
+  var path: List<Size> = [start, heads[start]]
+  while path[path.size - 1] != start { path.push(heads[path[path.size - 1]]) }
+  path.reversed()
+}
+
 // The word that's reached by going up `steps` arcs, or none if the root comes first.
 spec fn ancestor(parents: [Parent?], word: Int, steps: Int) -> Int? {
   if steps <= 0 { return word }

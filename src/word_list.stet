@@ -1,0 +1,128 @@
+// Reads a sentence from a word list, which has a line of fields for each word.
+import unicode
+import ./bars { as_label }
+import ./cells { Row, is_blank }
+import ./file_lines { is_comment }
+import ./refusal { Fault, Place, Refusal }
+import ./tree { Arc, NotATree, Tree, cycle_from_earliest }
+
+// Tabs at the end of a line don't count, since a drawing may have those.
+pub fn is_word_list(lines: [Str]) -> Bool {
+  first =
+    lines.first_where(line => not is_empty_line(line) and not is_comment(line)) else return false
+  first.chars.first_where(c => not unicode.is_default_ignorable(c)) is some('0'..='9')
+    and first.trim_end().has('\t')
+}
+
+// A spreadsheet saves an empty row as a line of tabs.
+pub fn is_empty_line(line: Str) -> Bool { line.chars.all(c => is_padding(c)) }
+
+fn is_padding(c: Char) -> Bool {
+  c.is_space() or (unicode.is_default_ignorable(c) and unicode.char_width(c) == 0)
+}
+
+// Returns none if `lines` has only comments and skipped lines.
+pub fn read_list(lines: [Str], first_line: Int) -> Tree? {
+  var entries = List<Entry>()
+  for index, text in lines {
+    line = Line { number: first_line + index, fields: text.split('\t').list() }
+    if not is_comment(text) and not line.is_skipped() { entries.push(line.entry(entries.size + 1)) }
+  }
+
+  if entries.is_empty() { none } else { tree_of(entries) }
+}
+
+type Line { number: Int, fields: List<Str> }
+
+// `head` counts from 1, and is 0 for the root, which has no label.
+type Entry { word: Text, head: Int, label: Text, head_place: Place }
+
+const word_field = 1
+
+// CoNLL-U numbers a contraction like 1-2, and a word that's only understood like 1.1.
+fn Line.is_skipped(self) -> Bool {
+  number = @bare(0)
+  (before, after) = if number.has('-') { number.cut('-') } else { number.cut('.') }
+  is_number(before) and after is some(rest) and is_number(rest)
+}
+
+fn is_number(text: Str) -> Bool { not text.is_empty() and text.bytes.all(b => b.is_digit()) }
+
+fn Line.entry(self, number: Int) -> Entry {
+  (head_field, label_field) = match @fields.size {
+    4 => (2, 3)
+    10 => (6, 7)
+    else => fail @refusal(0, :field_count(@fields.size))
+  }
+
+  if @bare(0).parse_digits(10) != number { fail @refusal(0, :out_of_order(number)) }
+
+  word = as_word(@text(word_field)) else fail @refusal(word_field, :bad_word(@text(word_field)))
+  head = @bare(head_field).parse_digits(10) else fail @refusal(head_field, :bad_head)
+  label = if head == 0 {
+    ""
+  } else {
+    as_label(@text(label_field)) else fail @refusal(label_field, :bad_label(@text(label_field)))
+  }
+
+  Entry { word, head, label, head_place: @place(head_field) }
+}
+
+// A field that holds a number, without the spaces or invisible characters around it.
+fn Line.bare(self, field: Size) -> Str { unicode.trim_where(@fields[field], c => is_padding(c)) }
+
+// A field without the spaces around it. An invisible character that touches the text may be part of
+// it, as in an emoji.
+fn Line.text(self, field: Size) -> Text {
+  (before, rest) = unicode.split_prefix_where(@fields[field], c => is_padding(c))
+  (text, after) = unicode.split_suffix_where(rest, c => is_padding(c))
+  (_, first) = unicode.split_suffix_where(before, c => not c.is_space())
+  (last, _) = unicode.split_prefix_where(after, c => not c.is_space())
+  "{first}{text}{last}"
+}
+
+fn Line.place(self, field: Size) -> Place {
+  Place { line: @number, column: 1 + @fields[..field].sum(text => unicode.display_width(text) + 1) }
+}
+
+fn Line.refusal(self, field: Size, take fault: Fault) -> Refusal {
+  Refusal { place: @place(field), fault }
+}
+
+// Returns the word that `text` would be in a drawing, or none if no drawing could hold it.
+fn as_word(text: Str) -> Text? {
+  joined = unicode.split_where(text, c => is_blank(c)).join("_")
+  row = Row(1, joined) catch _ { return none }
+  if row.cells.is_empty() { none } else { row.text(0, row.cells.size) }
+}
+
+fn tree_of(entries: [Entry]) -> Tree {
+  require not entries.is_empty()
+
+  var arcs = List<Arc>()
+  for dependent, entry in entries {
+    if entry.head > entries.size { fail Refusal { place: entry.head_place, fault: :bad_head } }
+    if entry.head > 0 {
+      arcs.push(Arc { head: entry.head - 1, dependent, label: entry.label })
+    }
+  }
+
+  Tree(entries.map(entry => entry.word), arcs) catch reason { fail explain(reason, entries, arcs) }
+}
+
+fn explain(reason: NotATree, entries: [Entry], arcs: [Arc]) -> Refusal {
+  match reason {
+    :two_parents(_, _) => panic("a line has one head")
+    :two_roots(first, second) => Refusal {
+      place: entries[second].head_place,
+      fault: :two_roots(entries[first].word, entries[second].word),
+    }
+    :cycle(word) => {
+      cycle = cycle_from_earliest(arcs, word)
+      Refusal {
+        place: entries[cycle[0]].head_place,
+        fault: :cycle(cycle.map(each => entries[each].word)),
+      }
+    }
+  }
+}

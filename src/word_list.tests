@@ -1,0 +1,122 @@
+import random
+import ./reading { read_sentences }
+import ./samples { describe, list_out, random_tree, random_words, scribble }
+
+// Describes the sentences, or else gives the refusal. Each ; in `lines` stands for a tab.
+fn read(lines: [Str]) -> Text {
+  sentences = read_sentences(lines.join("\n").replace(";", "\t")) catch refusal {
+    return "{refusal.place.line}:{refusal.place.column}: {refusal.fault.message()}"
+  }
+
+  sentences.map(sentence => describe(sentence.tree)).join(" / ")
+}
+
+test "a line has four fields or ten, and the root's label is ignored" {
+  label = each("root", "ROOT", "", "a|b")
+  expect read(["1;We;2;nsubj", "2;go;went;VERB;;\u{1b};0;{label};1:x|y;"]) == "We<2:nsubj go"
+}
+
+test "blank lines end a sentence, and other lines are skipped" {
+  blank = each("", ";;;", " ;\u{a0}", "\u{feff}\r")
+  file = [blank, "#;a", "1-2;xy", "1;x;0;", "# b", "1.1;_;_;_", "2;y;1;a\r", blank, blank, "1;z;0;"]
+  expect read(file) == "x y<1:a / z"
+  expect read(["1-2;xy;_;_"]) == "1:1: there is no sentence in this file"
+}
+
+test "comments with no words of their own go with the next sentence, or else the last" {
+  file = "#1\n\n#2\n1-2\tx\n\n1\tx\t0\t\n#3\n\n#4\n1\ty\t0\t\n\n#5\n"
+  expect read_sentences(file).map(sentence => sentence.comments.join(",")) == ["#1,#2,#3", "#4,#5"]
+}
+
+test "only a digit and a tab inside the first line make a list" {
+  expect read(["# a;b", "", "1;; "]) == "1"
+  expect read([each(" 1;x;0;", "id;word;head;label", "x\n===\n1;x;0;")]).ends_with("use spaces")
+  expect read(["\u{feff}1;x;0;", "", "\u{feff}1;y;0;"]) == "x / y"
+}
+
+test "spaces around a field are dropped, and each inside a word is an underscore" {
+  space = each(" ", "\u{a0}", "\u{3000}", "\u{200b} \u{200b}")
+  fields = ["2", "New{space}{space}York", "1", "my obj"].map(field => "{space}{field}{space}")
+  expect read(["1;see;0;", fields.join(";")]) == "see New__York<1:my obj"
+}
+
+test "words and labels mean what they would in a drawing" {
+  text =
+    each("e\u{301}", "a\u{200b}b\u{200d}", "ی\u{200d}", "❤\u{fe0f}", "\u{ad}", "#1", "x-y", "==")
+  expect read(["1;a;0;", "2; {text} ;1; {text} "])
+    == read(["+-{text}-[1]", "|", "a", "", "[1]+", "   v", "   {text}"])
+}
+
+test "a line needs the right count of fields, and the next number" {
+  count = each(1, 2, 3, 5, 9, 11)
+  expect read(["1;x;0;", "2" + ";1".repeat(count - 1)])
+    == "2:1: a word needs 4 or 10 fields, divided by tabs, but this line has {count}"
+  number = each("1", "3", "0", "", "+2", "2-", ".2", "2.1.1", "1-2.1", "99999999999999999999")
+  expect read(["1;x;0;", "{number};y;1;a"]) == "2:1: this should be word number 2"
+}
+
+test "a head is 0 or a word of its own sentence" {
+  head = each("3", "-1", "", " ", "_", "1.1", "99999999999999999999")
+  expect read(["1;x;0;", "2;猫e\u{301};{head};a", "", "1;x;0;"])
+    == "2:7: a head is 0 or the number of a word in this sentence"
+}
+
+test "a word that no drawing could hold is refused" {
+  word = each("", " ", "\u{200b}", "\u{301}a", "a\u{1b}", "a\rb", "a\u{2028}b")
+  expect read(["1;{word};0;"]).starts_with("1:3: no drawing could hold the word")
+}
+
+test "a label that no drawing could hold is refused" {
+  label = each(
+    "",
+    " ",
+    "\u{200b}",
+    "a|b",
+    "a+b",
+    "[a]",
+    "a  b",
+    "a\u{3000}b",
+    "-a",
+    "a-",
+    "a--b",
+    "a - b",
+    "a–b",
+    "a┬b",
+    "━a",
+    "\u{301}a",
+    "a\u{1b}",
+  )
+  expect read(["1;x;0;", "2;y;_;_;_;_;1;{label};_;_"])
+    .starts_with("2:15: no drawing could hold the label")
+}
+
+test "what isn't one tree is refused at a head" {
+  expect read(["1;x;0;", "2;y;1;a", "3;zz;0;"])
+    == `3:6: neither "x" nor "zz" has a parent, but only one word can be the root`
+  expect read(["1;x;1;a"]) == "1:5: the arcs form a cycle: x -> x"
+  expect read(["1;w;4;a", "2;x;0;", "# note", "3;y;4;a", "4;z;3;a"])
+    == "4:5: the arcs form a cycle: y -> z -> y"
+}
+
+// By Cayley's formula, there are n^(n-1) rooted trees on n words.
+test "of all the lists of up to five words, just the trees are accepted" {
+  count = each(1..=5)
+  choices = count + 2
+  var accepted = 0
+  for code in 0..choices.pow(count) {
+    heads = List.filled_by(count, word => code / choices.pow(word) % choices)
+    lines = List.filled_by(count, word => "{word + 1}\tw\t{heads[word]}\ta")
+    sentences = read_sentences(lines.join("\n")) catch _ { continue }
+    expect sentences[0].tree.parents.map(parent => (parent?.word else -1) + 1) == heads
+    accepted += 1
+  }
+
+  expect accepted == count.pow(count - 1)
+}
+
+test "a list and a drawing give the same tree" (seed: u32) {
+  var rng = random.new(seed)
+  tree = random_tree(edit rng, random_words(edit rng))
+  expect read_sentences(list_out(edit rng, tree))[0].tree == tree
+  expect read_sentences(scribble(edit rng, tree))[0].tree == tree
+}
