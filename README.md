@@ -79,6 +79,15 @@ inside it, so leave out any row of headings.
 - **Spaces around a field are dropped,** and each space inside a word becomes `_`. Words and labels
   otherwise mean what they would in a drawing, so a label such as `obj|obl` is refused.
 
+`arcs conllu FILE` prints CoNLL-U, with `_` in the six unused fields and the label `root` on the
+root. Underscores stay as they are. **Lemmas, parts of speech, features, skipped lines and the like
+are lost,** so don't save its output over a treebank.
+
+## Comments
+`conllu` prints all of a sentence's comments above it, in order and as written, without any
+byte-order mark. Comments that have no sentence of their own go with the next one, or else with the
+last.
+
 ## What counts as a disagreement
 Both files need the same sentences in the same order, with the same letters apart from spaces and
 underscores. A blank such as `__` counts as letters, if either person wrote it as a word by itself.

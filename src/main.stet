@@ -7,12 +7,14 @@ import ./comparison { Comparison, compare, has_dispute }
 import ./reading { CommentedTree, read_sentences }
 import ./report { report }
 import ./word_table { word_table }
+import ./writing { write_conllu }
 
-// Reads grammar arcs that are drawn above sentences.
+// Reads grammar arcs that are drawn above sentences, or given as a word list.
 type Command =
   | table(file: cli.FileOrDash)  // check that the arcs form a tree, and list each word's head
   // redraw the arcs that two files disagree about
   | compare(a: cli.FileOrDash, b: cli.FileOrDash, Look)
+  | conllu(file: cli.FileOrDash)  // print CoNLL-U, losing any lemmas and skipped lines
 
 type Width = Int where it >= 1
 
@@ -97,6 +99,10 @@ fn run(command: Command) -> u8 {
         report(names[0], names[1], comparisons, if look.ascii { :ascii } else { :box }, look.width)
       )
       if comparisons.all(comparison => comparison.is_agreed()) { 0 } else { disagreement_code }
+    }
+    :conllu(file) => {
+      print(write_conllu(read_file(file)))
+      0
     }
   }
 }

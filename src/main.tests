@@ -355,3 +355,32 @@ test "a bad list is refused as a drawing is" with scenarios {
       == trouble(`either.tsv:2:10: no drawing could hold the label "obj|obl"`)
   })
 }
+
+test "conllu prints ten fields for each word, below its sentence's comments" with scenarios {
+  input = """
+    # sent_id = cat
+    +--nsubj--+
+    v         |
+    猫        寝る
+    # text_en = The cat sleeps.
+    ===
+    +--obj--+
+    |       v
+    visit  New_York
+
+    """
+  stdout = """
+    # sent_id = cat
+    # text_en = The cat sleeps.
+    1\t猫\t_\t_\t_\t_\t2\tnsubj\t_\t_
+    2\t寝る\t_\t_\t_\t_\t0\troot\t_\t_
+
+    1\tvisit\t_\t_\t_\t_\t0\troot\t_\t_
+    2\tNew_York\t_\t_\t_\t_\t1\tobj\t_\t_
+
+
+    """
+  with_tool(() => {
+    expect run_command("conllu -", input: input) == CommandResult { stdout }
+  })
+}

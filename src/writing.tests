@@ -1,0 +1,17 @@
+import random { Rng }
+import ./reading { read_sentences }
+import ./samples { random_tree, random_words }
+
+fn random_sentences(edit rng: Rng) -> List<CommentedTree> {
+  remarks: List<Text> = ["#", "# text = a\tb  ", "\u{200f}#===", "#1\tx\t0\troot"]
+  List.filled_by(rng.between(1, 3), _ => CommentedTree {
+    comments: List.filled_by(rng.below(3), _ => remarks[rng.below(remarks.size)]),
+    tree: random_tree(edit rng, random_words(edit rng)),
+  })
+}
+
+test "CoNLL-U reads back as the same sentences" (seed: u32) {
+  var rng = random.new(seed)
+  sentences = random_sentences(edit rng)
+  expect read_sentences(write_conllu(sentences)) == sentences
+}
