@@ -3,7 +3,7 @@
 `arcs` reads labeled grammar arcs that are drawn above words in a text file. It traces them to their
 words, checks that they form one tree, and writes a word-by-word table. It also compares two
 people's drawings, even if they divided the words differently, and redraws only what they disagree
-about.
+about. It draws whole trees too, and reads and writes word lists such as CoNLL-U.
 
 Build it with `stet release -o out/arcs`.
 
@@ -44,9 +44,17 @@ Build it with `stet release -o out/arcs`.
 
     Disagreements in 1 of 1 sentence.
 
-`compare` takes `--width N` (80 by default) and `--ascii`. A file may be `-`, for standard input.
-The exit code is 0 if all is well, 1 if there are disagreements, and 2 for a refused file or any
-other trouble.
+    $ out/arcs draw examples/ana.txt
+    # Ana draws in ASCII, on one line.
+    ┌──nsubj───┐┌───obj───┐┌───nmod────┐
+    │   ┌─aux─┐││  ┌─det─┐││  ┌─case──┐│
+    ▼   ▼     │││  ▼     │▼│  ▼       │▼
+    I didn't  see the    man with binoculars
+
+`draw` prints each sentence's whole tree, with `===` between sentences. Given a drawing, it respaces
+it. `compare` and `draw` take `--width N` (80 by default) and `--ascii`. A file may be `-`, for
+standard input. The exit code is 0 if all is well, 1 if there are disagreements, and 2 for a refused
+file or any other trouble.
 
 ## How to draw
 Use UTF-8, a fixed-width font and no tabs. Wide characters such as 猫 take two columns.
@@ -84,9 +92,9 @@ root. Underscores stay as they are. **Lemmas, parts of speech, features, skipped
 are lost,** so don't save its output over a treebank.
 
 ## Comments
-`conllu` prints all of a sentence's comments above it, in order and as written, without any
-byte-order mark. Comments that have no sentence of their own go with the next one, or else with the
-last.
+`draw` and `conllu` print all of a sentence's comments above it, in order and as written, without
+any byte-order mark. Comments that have no sentence of their own go with the next one, or else with
+the last.
 
 ## What counts as a disagreement
 Both files need the same sentences in the same order, with the same letters apart from spaces and

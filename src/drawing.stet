@@ -3,7 +3,7 @@ import unicode
 import ./layout { Layout, Line, label_room, left_word, right_word }
 import ./line_breaks { break_lines }
 import ./packing { Reach, pack }
-import ./tree { Arc }
+import ./tree { Arc, Tree }
 
 pub table Style | dash: Str | upright: Str | left_corner: Str | right_corner: Str | arrowhead: Str {
   box           | "─"       | "│"          | "┌"              | "┐"               | "▼"
@@ -14,6 +14,17 @@ pub table Style | dash: Str | upright: Str | left_corner: Str | right_corner: St
 pub fn draw(words: [Text], take arcs: List<Arc>, style: Style, width: Int) -> Text {
   layout = Layout(words, arcs)
   draw_lines(layout, break_lines(layout, width), style)
+}
+
+pub fn draw_tree(tree: Tree, style: Style, width: Int) -> Text {
+  var arcs = List<Arc>()
+  for dependent, parent in tree.parents {
+    if parent is some(known) {
+      arcs.push(Arc { head: known.word, dependent, label: known.label })
+    }
+  }
+
+  draw(tree.words, arcs, style, width)
 }
 
 fn draw_lines(layout: Layout, lines: [Line], style: Style) -> Text {

@@ -4,23 +4,29 @@ import io
 import printf
 import system
 import ./comparison { Comparison, compare, has_dispute }
+import ./drawing { Style }
 import ./reading { CommentedTree, read_sentences }
 import ./report { report }
 import ./word_table { word_table }
-import ./writing { write_conllu }
+import ./writing { write_conllu, write_drawings }
 
 // Reads grammar arcs that are drawn above sentences, or given as a word list.
 type Command =
   | table(file: cli.FileOrDash)  // check that the arcs form a tree, and list each word's head
   // redraw the arcs that two files disagree about
   | compare(a: cli.FileOrDash, b: cli.FileOrDash, Look)
-  | conllu(file: cli.FileOrDash)  // print CoNLL-U, losing any lemmas and skipped lines
+  | draw(file: cli.FileOrDash, Look)  // draw each sentence's whole tree
+  | conllu(file: cli.FileOrDash)      // print CoNLL-U, losing any lemmas and skipped lines
 
 type Width = Int where it >= 1
 
 data Look {
   width: Width = 80,  // break drawings into lines of this many columns
   ascii: Bool,        // draw with + - | v instead of box characters
+}
+
+fn Look.style(self) -> Style {
+  if @ascii { :ascii } else { :box }
 }
 
 Command is cli.Cli
@@ -95,10 +101,12 @@ fn run(command: Command) -> u8 {
     :compare(a, b, look) => {
       comparisons = compare_files(a, b)
       names = [a, b].map(file => printf.replace_control_chars(file.text()))
-      print(
-        report(names[0], names[1], comparisons, if look.ascii { :ascii } else { :box }, look.width)
-      )
+      print(report(names[0], names[1], comparisons, look.style(), look.width))
       if comparisons.all(comparison => comparison.is_agreed()) { 0 } else { disagreement_code }
+    }
+    :draw(file, look) => {
+      print(write_drawings(read_file(file), look.style(), look.width))
+      0
     }
     :conllu(file) => {
       print(write_conllu(read_file(file)))

@@ -1,7 +1,7 @@
 // These tests run the real main on a simulated machine.
 import random
 import server/scenarios { CommandResult, run_command, start_command, write_file }
-import ./samples { arcs_of, random_division, random_tree, random_words, scribble }
+import ./samples { arcs_of, list_out, random_division, random_tree, random_words, scribble }
 import ./slow_comparison { slow_disputes }
 import ./slow_reading { slow_trace }
 import ./tree { Tree }
@@ -182,7 +182,7 @@ test "a disputed root is listed, though it isn't drawn" with scenarios {
   })
 }
 
-fn write_drawings(edit rng: random.Rng, name: Str, trees: [Tree]) {
+fn write_scribbles(edit rng: random.Rng, name: Str, trees: [Tree]) {
   write_file(name, trees.map(tree => scribble(edit rng, tree)).join("===\n"))
 }
 
@@ -206,7 +206,7 @@ test "every arc that's drawn is in the table, between its own words" (seed: u32)
   }
 
   with_tool(() => {
-    write_drawings(edit rng, "trees", trees)
+    write_scribbles(edit rng, "trees", trees)
     expect unpadded_lines(run_command("table trees").stdout) == expected
   })
 }
@@ -237,8 +237,8 @@ test "the report lists every disputed word of every sentence, and no other" (see
   })
 
   with_tool(() => {
-    write_drawings(edit rng, "first", first)
-    write_drawings(edit rng, "second", second)
+    write_scribbles(edit rng, "first", first)
+    write_scribbles(edit rng, "second", second)
     outcome = run_command("compare first second")
     sections = outcome.stdout.split_text("\nSentence ").list()
     var disputed = 0
@@ -279,8 +279,8 @@ test "the report redraws every disputed arc, and no other" (seed: u32) with scen
   }
 
   with_tool(() => {
-    write_drawings(edit rng, "first", [first])
-    write_drawings(edit rng, "second", [second])
+    write_scribbles(edit rng, "first", [first])
+    write_scribbles(edit rng, "second", [second])
     output = run_command("compare first second --width {rng.between(1, 80)}").stdout
 
     // The drawing comes after the names, the heading and the table, and before the summary.
@@ -382,5 +382,122 @@ test "conllu prints ten fields for each word, below its sentence's comments" wit
     """
   with_tool(() => {
     expect run_command("conllu -", input: input) == CommandResult { stdout }
+  })
+}
+
+test "draw shows a list's whole tree" with scenarios {
+  list = "1\tI\t3\tnsubj\n2\tdidn't\t3\taux\n3\tsee\t0\troot\n4\tthe\t5\tdet\n5\tman\t3\tobj\n"
+    + "6\twith\t7\tcase\n7\tbinoculars\t5\tnmod\n"
+  stdout = """
+    ┌──nsubj───┐┌───obj───┐┌───nmod────┐
+    │   ┌─aux─┐││  ┌─det─┐││  ┌─case──┐│
+    ▼   ▼     │││  ▼     │▼│  ▼       │▼
+    I didn't  see the    man with binoculars
+
+    """
+  with_tool(() => {
+    write_file("man.tsv", list)
+    expect run_command("draw man.tsv") == CommandResult { stdout }
+  })
+}
+
+test "draw divides sentences, and puts each one's comments above it" with scenarios {
+  list = """
+    # newdoc id = trip
+
+    # sent_id = 1
+    # text_en = Let's go.
+    1-2\tVámonos\t_\t_\t_\t_\t_\t_\t_\t_
+    1\tVamos\tir\tVERB\t_\t_\t0\tROOT\t_\t_
+    2\tnos\tnosotros\tPRON\t_\t_\t1\tobj\t_\t_
+
+
+    # sent_id = 2
+    1\tNueva York\tNueva York\tPROPN\t_\t_\t2\tnsubj\t_\t_
+    2\tduerme\tdormir\tVERB\t_\t_\t0\troot\t_\tSpaceAfter=No
+    2.1\tduerme\t_\t_\t_\t_\t_\t_\t_\t_
+
+    # checked
+
+    """
+  stdout = """
+    # newdoc id = trip
+    # sent_id = 1
+    # text_en = Let's go.
+      +-obj-+
+      |     v
+    Vamos  nos
+    ===
+    # sent_id = 2
+    # checked
+        +-nsubj--+
+        v        |
+    Nueva_York duerme
+
+    """
+  with_tool(() => {
+    write_file("trip.conllu", list)
+    expect run_command("draw trip.conllu --ascii") == CommandResult { stdout }
+  })
+}
+
+test "draw respaces a drawing, without its root mark" with scenarios {
+  drawing = """
+    # Respace this for a narrow page.
+                         root
+                          |
+    +-------nsubj-------+ | +----------obj----------+
+    |                   | | |      +------det------+|
+    v                   | v |      v               |v
+    Translators         check      every           example
+
+    """
+  stdout = """
+    # Respace this for a narrow page.
+         ┌─nsubj─┐┌─[1]
+         ▼       ││
+    Translators check
+
+    [1]──obj───┐
+        ┌─det─┐│
+        ▼     │▼
+      every example
+
+    """
+  with_tool(() => {
+    write_file("wide.txt", drawing)
+    expect run_command("draw wide.txt --width 24") == CommandResult { stdout }
+  })
+}
+
+test "nothing is drawn if a later sentence has a cycle" with scenarios {
+  list = "1\tGo\t0\troot\n\n# The second and third words depend on each other.\n"
+    + "1\tthe\t3\tdet\n2\t猫\t3\tnsubj\n3\tsleeps\t2\tacl\n4\there\t0\troot\n"
+  with_tool(() => {
+    write_file("loop.tsv", list)
+    expect run_command("draw loop.tsv")
+      == trouble("loop.tsv:5:6: the arcs form a cycle: 猫 -> sleeps -> 猫")
+  })
+}
+
+test "every command answers the same for a list as for a drawing" (seed: u32) with scenarios {
+  var rng = random.new(seed)
+  trees = List.filled_by(2, _ => random_tree(edit rng, random_words(edit rng)))
+  others = trees.map(tree => random_tree(edit rng, tree.words))
+  width = rng.between(1, 80)
+  commands: List<Text> = [
+    "table a",
+    "conllu a",
+    "draw a --width {width}",
+    "compare a b",
+    "compare b a",
+  ]
+  with_tool(() => {
+    write_scribbles(edit rng, "a", trees)
+    write_scribbles(edit rng, "b", others)
+    from_drawing = commands.map(command => run_command(command))
+    write_file("a", trees.map(tree => list_out(edit rng, tree)).join("\n"))
+    expect commands.map(command => run_command(command)) == from_drawing
+    expect from_drawing.all(outcome => outcome.stderr == "")
   })
 }

@@ -1,5 +1,12 @@
 // Writes whole sentences with their comments, as a file that the program can read again.
+import ./drawing { Style, draw_tree }
 import ./reading { CommentedTree }
+
+pub fn write_drawings(sentences: [CommentedTree], style: Style, width: Int) -> Text {
+  sentences
+    .map(sentence => comment_lines(sentence) + draw_tree(sentence.tree, style, width))
+    .join("===\n")
+}
 
 pub fn write_conllu(sentences: [CommentedTree]) -> Text {
   var file = ""

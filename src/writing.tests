@@ -15,3 +15,11 @@ test "CoNLL-U reads back as the same sentences" (seed: u32) {
   sentences = random_sentences(edit rng)
   expect read_sentences(write_conllu(sentences)) == sentences
 }
+
+type Width = Int where 1 <= it <= 100
+
+test "drawings read back as the same sentences" (seed: u32, style: Style, width: Width) {
+  var rng = random.new(seed)
+  sentences = random_sentences(edit rng)
+  expect read_sentences(write_drawings(sentences, style, width)) == sentences
+}
