@@ -70,7 +70,7 @@ Use UTF-8, a fixed-width font and no tabs. Wide characters such as 猫 take two 
   part, and it needn't be drawn on the lines between. See [examples/ben.txt](examples/ben.txt).
 - **Spaces divide words,** so write `New_York` to make one word of two.
 - A line that starts with `#` is a comment, and a line of `===` separates sentences. So indent a
-  drawing whose first word starts with `#`.
+  drawing whose first word starts with `#`, as `draw` does.
 
 ## Word lists
 Every command takes a word list wherever it takes a drawing, so `compare` may have one of each. A

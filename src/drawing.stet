@@ -16,6 +16,7 @@ pub fn draw(words: [Text], take arcs: List<Arc>, style: Style, width: Int) -> Te
   draw_lines(layout, break_lines(layout, width), style)
 }
 
+// Unlike a redrawing, this has to read back as the same tree.
 pub fn draw_tree(tree: Tree, style: Style, width: Int) -> Text {
   var arcs = List<Arc>()
   for dependent, parent in tree.parents {
@@ -24,7 +25,8 @@ pub fn draw_tree(tree: Tree, style: Style, width: Int) -> Text {
     }
   }
 
-  draw(tree.words, arcs, style, width)
+  layout = Layout(tree.words, arcs, reads_back: true)
+  draw_lines(layout, break_lines(layout, width), style)
 }
 
 fn draw_lines(layout: Layout, lines: [Line], style: Style) -> Text {
@@ -38,11 +40,14 @@ fn draw_lines(layout: Layout, lines: [Line], style: Style) -> Text {
       if bar.left is none or bar.right is none { bar.tag = tags[bar.arc] }
     }
 
-    drawings.push(arc_rows(layout, line, bars, style) + words_row(layout, line))
+    rows = arc_rows(layout, line, bars, style) + words_row(layout, line)
+    drawings.push(if line.indent(layout) == 0 { rows } else { indented(rows) })
   }
 
   drawings.join("\n")
 }
+
+fn indented(rows: Str) -> Text { rows.lines().map(row => " {row}\n").join("") }
 
 // `left` and `right` are the columns of its stems. On a side that has none, it runs to the edge of
 // the line and ends in its tag.
@@ -57,7 +62,7 @@ fn arc_rows(layout: Layout, line: Line, bars: [Bar], style: Style) -> Text {
   if bars.is_empty() { return "" }
 
   // Each row starts as a copy of the stems that hang from the rows above it.
-  var drawing = "", stems = List<Str>.filled(line.width(layout), " ")
+  var drawing = "", stems = List<Str>.filled(line.inner_width(layout), " ")
   for row in bars.chunks_by(bar => bar.row) {
     var cells = copy stems
     for bar in row {

@@ -1,6 +1,6 @@
 import random
 import ./reading { read_sentences }
-import ./samples { arcs_of, parse_tree, random_tree, random_words }
+import ./samples { arcs_of, awkward_words, parse_tree, random_tree, random_words }
 
 test "arcs nest and cross, and a short word has room for its stems" {
   tree = parse_tree("A<2:det hearing<4:nsubj is<4:aux set on<6:case it<2:nmod now<4:obl")
@@ -64,12 +64,26 @@ test "no other line breaks would fit in fewer rows" (seed: u32, width: Width) {
     if rng.chance(0.7) { arcs.push(arc) }
   }
 
-  drawing = draw(tree.words, arcs, :ascii, width)
-  layout = Layout(tree.words, arcs)
-  for breaks in 0..1 << (tree.words.size - 1) {
+  check_line_breaks(draw(tree.words, arcs, :ascii, width), Layout(tree.words, arcs), width)
+}
+
+test "nor would they for a whole tree, whose indents count toward the width" (seed: u32) {
+  var rng = random.new(seed)
+  tree = random_tree(edit rng, awkward_words(edit rng).first_items(6))
+  width = rng.between(1, 40)
+  check_line_breaks(
+    draw_tree(tree, :ascii, width),
+    Layout(tree.words, arcs_of(tree), reads_back: true),
+    width,
+  )
+}
+
+// Tries every way to break the sentence into lines.
+fn check_line_breaks(drawing: Str, layout: Layout, width: Int) {
+  for breaks in 0..1 << (layout.slots.size - 1) {
     var lines = List<Line>(), start = 0
-    for end in 1..=tree.words.size {
-      if end == tree.words.size or (breaks >> (end - 1)) % 2 == 1 {
+    for end in 1..=layout.slots.size {
+      if end == layout.slots.size or (breaks >> (end - 1)) % 2 == 1 {
         lines.push(layout.line(start, end))
         start = end
       }
@@ -141,4 +155,24 @@ test "a sentence whose labels fit between its words isn't spread out or broken" 
   drawing = draw(words, arcs, :ascii, sentence.size)
   expect drawing.lines().last() == some(sentence[..])
   expect arcs_of(read_sentences(drawing)[0].tree) == arcs
+}
+
+test "words that would be a comment are indented with their arcs, which takes a column" {
+  tree = parse_tree("#tag<2:nsubj trends")
+  expect draw_tree(tree, :ascii, 14) == "  +-nsubj-+\n  v       |\n #tag   trends\n"
+  expect draw_tree(tree, :ascii, 13) == "  +-nsubj-[1]\n  v\n #tag\n\n[1]-+\n    |\n  trends\n"
+}
+
+test "a redrawing is never indented" {
+  tree = parse_tree("#tag<2:nsubj trends")
+  expect draw(tree.words, arcs_of(tree), :ascii, 13) == " +-nsubj-+\n v       |\n#tag   trends\n"
+}
+
+test "a line is indented only if it would be mistaken" {
+  expect draw_tree(parse_tree("==="), :ascii, 80) == " ===\n"
+  expect draw_tree(parse_tree("=== \u{ad}<1:a"), :ascii, 80).ends_with("\n ===  \u{ad}\n")
+  expect draw_tree(parse_tree("=== x<1:a"), :ascii, 80).ends_with("\n===  x\n")
+
+  // Its three stems already move this word off the margin.
+  expect draw_tree(parse_tree("# x<1:a y<1:a z<1:a"), :ascii, 80).starts_with("+")
 }

@@ -1,5 +1,6 @@
 // Spaces words out, so that there's room above them for their stems and labels.
 import unicode
+import ./file_lines { is_comment, is_divider, may_follow_divider }
 import ./tree { Arc }
 
 // What a word needs, wherever it's put.
@@ -16,10 +17,11 @@ pub fn Slot.stems_offset(self) -> Int { (@width() - @arcs.size) / 2 }
 pub type Layout {
   pub readonly slots: List<Slot>,
   pub readonly arcs: List<Arc>,
+  pub readonly reads_back: Bool,  // A report's redrawing is only for people to read.
   over_gap: List<Int>,  // This counts the arcs over the gap before each word, and after the last.
 }
 
-pub fn Layout.new(words: [Text], take arcs: List<Arc>) -> Layout {
+pub fn Layout.new(words: [Text], take arcs: List<Arc>, reads_back: Bool = false) -> Layout {
   require arcs.all(arc => arc.head != arc.dependent and max(arc.head, arc.dependent) < words.size)
 
   var slots = words.map(text => Slot { text })
@@ -34,7 +36,7 @@ pub fn Layout.new(words: [Text], take arcs: List<Arc>) -> Layout {
     over_gap.push(over_gap[word] + starting - (slot.arcs.size - starting))
   }
 
-  Layout { slots, arcs, over_gap }
+  Layout { slots, arcs, reads_back, over_gap }
 }
 
 // No tag's number is above the number of arcs.
@@ -107,7 +109,21 @@ fn Line.earliest_stem(self, layout: Layout) -> Int {
   column
 }
 
-pub fn Line.width(self, layout: Layout) -> Int {
+// Words that would be taken for a comment or a divider are moved off the margin, with their arcs.
+pub fn Line.indent(self, layout: Layout) -> Int {
+  if not layout.reads_back or @columns[0] > 0 { return 0 }
+
+  first = layout.slots[@start]
+  is_mistaken = is_comment(first.text)
+    or (is_divider(first.text)
+      and layout.slots[@start + 1..@end].all(slot => may_follow_divider(slot.text)))
+  if is_mistaken and first.text_offset() == 0 { 1 } else { 0 }
+}
+
+pub fn Line.width(self, layout: Layout) -> Int { @indent(layout) + @inner_width(layout) }
+
+// The width without the indent, which `columns` leaves out too.
+pub fn Line.inner_width(self, layout: Layout) -> Int {
   if @open_bars.is_empty() { return @text_end }
 
   var tag_column = @stems_end + 1

@@ -501,3 +501,12 @@ test "every command answers the same for a list as for a drawing" (seed: u32) wi
     expect from_drawing.all(outcome => outcome.stderr == "")
   })
 }
+
+test "draw indents words that would be a comment or a divider" with scenarios {
+  with_tool(() => {
+    expect run_command(
+      "draw -",
+      input: "1\t#tag\t2\tnsubj\n2\ttrends\t0\t\n\t\t\t\n1\t===\t0\troot\n",
+    ) == CommandResult { stdout: "  ┌─nsubj─┐\n  ▼       │\n #tag   trends\n===\n ===\n" }
+  })
+}

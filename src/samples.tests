@@ -18,6 +18,28 @@ fn shuffled(edit rng: Rng, count: Size) -> List<Size> {
   order
 }
 
+// Some of these would make a comment or a divider of a line that they start.
+pub fn awkward_words(edit rng: Rng) -> List<Text> {
+  awkward: List<Text> = [
+    "#",
+    "#tag",
+    "#\u{fe0f}\u{20e3}",
+    "\u{ad}#",
+    "===",
+    "====",
+    "==",
+    "===>",
+    "\u{ad}",
+    "1",
+  ]
+  var words = random_words(edit rng)
+  for edit word in words {
+    if rng.chance(0.6) { word = pick(edit rng, awkward) }
+  }
+
+  words
+}
+
 pub fn random_words(edit rng: Rng) -> List<Text> {
   count = rng.between(1, 10)
   List.filled_by(count, _ => pick(edit rng, vocabulary))

@@ -1,12 +1,12 @@
 import random { Rng }
 import ./reading { read_sentences }
-import ./samples { random_tree, random_words }
+import ./samples { awkward_words, random_tree }
 
 fn random_sentences(edit rng: Rng) -> List<CommentedTree> {
   remarks: List<Text> = ["#", "# text = a\tb  ", "\u{200f}#===", "#1\tx\t0\troot"]
   List.filled_by(rng.between(1, 3), _ => CommentedTree {
     comments: List.filled_by(rng.below(3), _ => remarks[rng.below(remarks.size)]),
-    tree: random_tree(edit rng, random_words(edit rng)),
+    tree: random_tree(edit rng, awkward_words(edit rng)),
   })
 }
 
