@@ -67,6 +67,9 @@ None.
 - `draw` lays a tree out as a redrawing is, with plain labels and no root mark. A line of words that
   would be taken for a comment or a divider is indented by one space, with its arcs, and that space
   counts toward the width. Wherever else that layout wouldn't read back, reading back wins.
+- So `draw` moves a label such as `obj??` off the end of its bar, puts a space beside a label that
+  would join its bar (`ाक`), and puts a zero-width space after a word that would join the next (`കൎ`).
+  A redrawing does none of these, and is never indented.
 - A sentence's comments are those between the same dividers, or in a list the same blank lines.
   Comments with no sentence there go with the next one, or else with the last.
 - Comments are printed as written, but without any byte-order mark or a CR at the end.

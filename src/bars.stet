@@ -237,8 +237,7 @@ fn read_label(row: Row, start: Size, end: Size) -> Text? {
       text = stretch.trim()
       if label is some(first) { fail row.refusal(from, :two_labels(first, text)) }
 
-      chars = unicode.graphemes(text).list()
-      if starts_as_line(chars, from == start) or starts_as_line(chars.reversed(), column == end) {
+      if has_line_in_it(text, from == start, column == end) {
         fail row.refusal(from, :line_in_label(text))
       }
 
@@ -259,6 +258,12 @@ pub fn as_label(text: Str) -> Text? {
   }
 
   read_label(row, 0, row.cells.size) catch _ { none }
+}
+
+// The flags say which of its bar's ends the label is right up against.
+pub fn has_line_in_it(label: Str, touches_left: Bool, touches_right: Bool) -> Bool {
+  chars = unicode.graphemes(label).list()
+  starts_as_line(chars, touches_left) or starts_as_line(chars.reversed(), touches_right)
 }
 
 // A line that's drawn with some other character would pass for part of the label, which would then

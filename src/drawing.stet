@@ -1,5 +1,6 @@
 // Draws arcs above words, in the notation that the program reads.
 import unicode
+import ./bars { has_line_in_it }
 import ./layout { Layout, Line, label_room, left_word, right_word }
 import ./line_breaks { break_lines }
 import ./packing { Reach, pack }
@@ -21,12 +22,25 @@ pub fn draw_tree(tree: Tree, style: Style, width: Int) -> Text {
   var arcs = List<Arc>()
   for dependent, parent in tree.parents {
     if parent is some(known) {
-      arcs.push(Arc { head: known.word, dependent, label: known.label })
+      arcs.push(Arc { head: known.word, dependent, label: set_apart(known.label) })
     }
   }
 
   layout = Layout(tree.words, arcs, reads_back: true)
   draw_lines(layout, break_lines(layout, width), style)
+}
+
+// A vowel sign such as ा would join the bar before it, and a prefix such as ൎ the bar after it.
+fn set_apart(label: Str) -> Text {
+  before = if are_joined("-", label) { " " } else { "" }
+  after = if are_joined(label, "-") { " " } else { "" }
+  "{before}{label}{after}"
+}
+
+// Whether the end of `left` and the start of `right` make one character on the screen.
+fn are_joined(left: Str, right: Str) -> Bool {
+  unicode.grapheme_count("{left}{right}")
+    < unicode.grapheme_count(left) + unicode.grapheme_count(right)
 }
 
 fn draw_lines(layout: Layout, lines: [Line], style: Style) -> Text {
@@ -66,7 +80,7 @@ fn arc_rows(layout: Layout, line: Line, bars: [Bar], style: Style) -> Text {
   for row in bars.chunks_by(bar => bar.row) {
     var cells = copy stems
     for bar in row {
-      paint_bar(edit cells, bar, layout.arcs[bar.arc], style)
+      paint_bar(edit cells, bar, layout, style)
       if bar.left is some(column) { stems[column] = style.upright }
       if bar.right is some(column) { stems[column] = style.upright }
     }
@@ -117,9 +131,10 @@ fn place_stems(edit bars: List<Bar>, layout: Layout, line: Line) {
 
 // The label goes on the line that has the arrowhead, in the longest stretch that no stem crosses.
 // If that's too short, it goes in the middle, and the stems there pass behind it.
-fn paint_bar(edit cells: List<Str>, bar: Bar, arc: Arc, style: Style) {
-  from bar, arc
+fn paint_bar(edit cells: List<Str>, bar: Bar, layout: Layout, style: Style) {
+  from bar, layout
 
+  arc = layout.arcs[bar.arc]
   start = if bar.left is some(column) { column + 1 } else { bar.tag.size }
   end = bar.right else cells.size - bar.tag.size
   paint_text(
@@ -143,9 +158,16 @@ fn paint_bar(edit cells: List<Str>, bar: Bar, arc: Arc, style: Style) {
   if end - start < label_room(arc) { panic("the layout leaves room for each label") }
 
   width = unicode.display_width(arc.label)
-  (room, room_end) = if longest >= width { (longest, longest_end) } else { (end - start, end) }
-  paint_text(edit cells, room_end - (room + width + 1) / 2, arc.label)
+  beside = centered(width, longest_end - longest, longest_end)
+
+  // A label such as obj?? would pass for a line if it ran up to the bar's end.
+  is_clear = longest >= width
+    and not (layout.reads_back
+      and has_line_in_it(arc.label.trim(), beside == start, beside + width == end))
+  paint_text(edit cells, if is_clear { beside } else { centered(width, start, end) }, arc.label)
 }
+
+fn centered(width: Int, start: Int, end: Int) -> Int { end - (end - start + width + 1) / 2 }
 
 fn paint_text(edit cells: List<Str>, start: Int, text: Str) {
   from text
@@ -160,6 +182,14 @@ fn words_row(layout: Layout, line: Line) -> Text {
     column = line.columns[at] + slot.text_offset()
     row.add(" ".repeat(column - filled) + slot.text)
     filled = column + unicode.display_width(slot.text)
+
+    // A prefix such as ൎ takes the space after it into its word. A zero-width space stops that, and
+    // keeps one that it has already taken from being trimmed off the line.
+    is_last = line.start + at + 1 == line.end
+    if layout.reads_back
+        and (if is_last { slot.text.ends_with(" ") } else { are_joined(slot.text, " ") }) {
+      row.add("\u{200b}")
+    }
   }
 
   row + "\n"

@@ -176,3 +176,18 @@ test "a line is indented only if it would be mistaken" {
   // Its three stems already move this word off the margin.
   expect draw_tree(parse_tree("# x<1:a y<1:a z<1:a"), :ascii, 80).starts_with("+")
 }
+
+test "a label that would pass for a line is kept off its bar's end, except in a redrawing" {
+  tree = parse_tree("aaaaa<3:?? b<4:b ccc<4:x ddddd")
+  expect draw_tree(tree, :ascii, 80).lines()[1] == "  +-??|-++-x-+|"
+  expect draw(tree.words, arcs_of(tree), :ascii, 80).lines()[1] == "  +??-|-++-x-+|"
+}
+
+test "a label or a word that would join what's beside it is set apart" {
+  expect draw_tree(parse_tree("കൎ കൎ<1:ाൎ"), :ascii, 80)
+    == "+- ाൎ -+\n|      v\nകൎ\u{200b}     കൎ\n"
+
+  // In this drawing, the prefix has taken a space into the first word.
+  tree = read_sentences("+-a-+\n|   v\nകൎ  x")[0].tree
+  expect read_sentences(draw_tree(tree, :ascii, each(1, 80)))[0].tree == tree
+}

@@ -18,7 +18,8 @@ fn shuffled(edit rng: Rng, count: Size) -> List<Size> {
   order
 }
 
-// Some of these would make a comment or a divider of a line that they start.
+// Some of these would make a comment or a divider of a line that they start, and some would join a
+// space beside them.
 pub fn awkward_words(edit rng: Rng) -> List<Text> {
   awkward: List<Text> = [
     "#",
@@ -31,6 +32,9 @@ pub fn awkward_words(edit rng: Rng) -> List<Text> {
     "===>",
     "\u{ad}",
     "1",
+    "ाक",
+    "കൎ",
+    "🏻",
   ]
   var words = random_words(edit rng)
   for edit word in words {
@@ -46,14 +50,23 @@ pub fn random_words(edit rng: Rng) -> List<Text> {
 }
 
 // Any tree can come out, so most have arcs that cross.
-pub fn random_tree(edit rng: Rng, words: [Text]) -> Tree {
+pub fn random_tree(edit rng: Rng, words: [Text]) -> Tree { labeled_tree(edit rng, words, labels) }
+
+// Some of these labels would pass for a line at the end of a bar, and some would join the bar.
+pub fn awkward_tree(edit rng: Rng) -> Tree {
+  awkward: List<Text> = ["obj??", "==a", "__", "**x y**", "ーー", "ाक", "കൎ", "ำ??", "a", "主語"]
+  words = awkward_words(edit rng)
+  labeled_tree(edit rng, words, awkward)
+}
+
+fn labeled_tree(edit rng: Rng, words: [Text], choices: [Text]) -> Tree {
   order = shuffled(edit rng, words.size)
   var arcs = List<Arc>()
   for at in 1..order.size {
     arcs.push(Arc {
       head: order[rng.below(at)],
       dependent: order[at],
-      label: pick(edit rng, labels),
+      label: pick(edit rng, choices),
     })
   }
 

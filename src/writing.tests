@@ -1,12 +1,16 @@
 import random { Rng }
 import ./reading { read_sentences }
-import ./samples { awkward_words, random_tree }
+import ./samples { awkward_tree, random_tree, random_words }
 
 fn random_sentences(edit rng: Rng) -> List<CommentedTree> {
   remarks: List<Text> = ["#", "# text = a\tb  ", "\u{200f}#===", "#1\tx\t0\troot"]
   List.filled_by(rng.between(1, 3), _ => CommentedTree {
     comments: List.filled_by(rng.below(3), _ => remarks[rng.below(remarks.size)]),
-    tree: random_tree(edit rng, awkward_words(edit rng)),
+    tree: if rng.chance(0.7) {
+      awkward_tree(edit rng)
+    } else {
+      random_tree(edit rng, random_words(edit rng))
+    },
   })
 }
 
