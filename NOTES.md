@@ -73,3 +73,6 @@ None.
 - A sentence's comments are those between the same dividers, or in a list the same blank lines.
   Comments with no sentence there go with the next one, or else with the last.
 - Comments are printed as written, but without any byte-order mark or a CR at the end.
+- `draw` and `conllu` refuse a sentence, by its number, if it wouldn't read back. The known cases are
+  a joiner after a sign that's stored as ASCII (the Kelvin sign, as `K`), and for `conllu`, a drawn
+  word in which a prefix such as `ൎ` has taken in the space after it.

@@ -8,7 +8,7 @@ import ./drawing { Style }
 import ./reading { CommentedTree, read_sentences }
 import ./report { report }
 import ./word_table { word_table }
-import ./writing { write_conllu, write_drawings }
+import ./writing { Format, write }
 
 // Reads grammar arcs that are drawn above sentences, or given as a word list.
 type Command =
@@ -86,6 +86,23 @@ fn print(text: Str) {
   }
 }
 
+fn convert(file: cli.FileOrDash, format: Format) {
+  // What's printed reads back as the file's own sentences, with their comments.
+  claim before print(text) {
+    last read_file returned sentences and read_sentences(text) returns again and again == sentences
+  }
+
+  file_sentences = read_file(file)
+  text = write(file_sentences, format) catch change {
+    fail Trouble {
+      message: "{file.text()}: sentence {change.sentence + 1} has a word or label "
+        + "that wouldn't read back the same",
+    }
+  }
+
+  print(text)
+}
+
 fn run(command: Command) -> u8 {
   // A comparison ends with 1 if any word of any sentence is disputed, and otherwise with 0.
   claim if succeeds and command is :compare(_, _, _) {
@@ -105,11 +122,11 @@ fn run(command: Command) -> u8 {
       if comparisons.all(comparison => comparison.is_agreed()) { 0 } else { disagreement_code }
     }
     :draw(file, look) => {
-      print(write_drawings(read_file(file), look.style(), look.width))
+      convert(file, :drawings(look.style(), look.width))
       0
     }
     :conllu(file) => {
-      print(write_conllu(read_file(file)))
+      convert(file, :conllu)
       0
     }
   }

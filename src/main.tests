@@ -510,3 +510,14 @@ test "draw indents words that would be a comment or a divider" with scenarios {
     ) == CommandResult { stdout: "  ┌─nsubj─┐\n  ▼       │\n #tag   trends\n===\n ===\n" }
   })
 }
+
+test "what wouldn't read back the same isn't printed" with scenarios {
+  // The prefix ൎ takes a space into its word, which a list would read as _. The Kelvin sign keeps
+  // its joiner and becomes a K, which wouldn't keep it.
+  (command, word) =
+    each(("conllu", "കൎ x"), ("conllu", "\u{212a}\u{200d}"), ("draw", "\u{212a}\u{200d}"))
+  with_tool(() => {
+    expect run_command("{command} -", input: "fine\n===\n{word}\n")
+      == trouble("-: sentence 2 has a word or label that wouldn't read back the same")
+  })
+}

@@ -27,3 +27,18 @@ test "drawings read back as the same sentences" (seed: u32, style: Style, width:
   sentences = random_sentences(edit rng)
   expect read_sentences(write_drawings(sentences, style, width)) == sentences
 }
+
+test "the check notices another word, head, label, comment or count of sentences" {
+  file = "#a\n1\tx\t0\t\n2\ty\t1\tb\n3\tz\t1\tc\n"
+  sentences = read_sentences(file)
+  expect reads_as(file, sentences)
+  (right, wrong) = each(
+    ("y", "Y"),
+    ("1\tc", "2\tc"),
+    ("b", "B"),
+    ("#a", "#a "),
+    ("c\n", "c\n\n1\tx\t0\t"),
+    ("3", "4"),
+  )
+  expect not reads_as(file.replace(right, wrong), sentences)
+}
