@@ -23,19 +23,60 @@ fn is_padding(c: Char) -> Bool {
 
 // Returns none if `lines` has only comments and skipped lines.
 pub fn read_list(lines: [Str], first_line: Int) -> Tree? {
-  var entries = List<Entry>()
+  var word_lines = List<Line>()
   for index, text in lines {
     line = Line { number: first_line + index, fields: text.split('\t').list() }
-    if not is_comment(text) and not line.is_skipped() { entries.push(line.entry(entries.size + 1)) }
+    if not is_comment(text) and not line.is_skipped() { word_lines.push(line) }
   }
 
-  if entries.is_empty() { none } else { tree_of(entries) }
+  if word_lines.is_empty() { none } else { read_tree(word_lines) }
+}
+
+fn read_tree(lines: [Line]) -> Tree {
+  require not lines.is_empty()
+
+  // The tree has just the words that are listed, in order, each with its own head and label.
+  claim if succeeds {
+    result.words.size == lines.size and every at, line in lines {
+      any entry: Entry { says(line, at + 1, entry) and has_entry(result, at, entry) }
+    }
+  }
+
+  var entries = List<Entry>()
+  for at, line in lines {
+    invariant entries.size == at
+      and every done in 0..at { says(lines[done], done + 1, entries[done]) }
+
+    entries.push(line.entry(at + 1))
+  }
+
+  tree_of(entries)
+}
+
+spec fn says(line: Line, number: Int, entry: Entry) -> Bool {
+  opaque
+  is_short = line.fields.size == 4
+  (is_short or line.fields.size == 10)
+    and line.bare(0).parse_digits(10) == number
+    and as_word(line.text(1)) == entry.word
+    and line.bare(if is_short { 2 } else { 6 }).parse_digits(10) == entry.head
+    and (entry.head == 0 or as_label(line.text(if is_short { 3 } else { 7 })) == entry.label)
+}
+
+spec fn has_entry(tree: Tree, at: Size, entry: Entry) -> Bool {
+  at < tree.words.size and tree.words[at] == entry.word and match tree.parents[at] {
+    none => entry.head == 0
+    some(parent) => entry.head == parent.word + 1 and entry.label == parent.label
+  }
 }
 
 type Line { number: Int, fields: List<Str> }
 
-// `head` counts from 1, and is 0 for the root, which has no label.
-type Entry { word: Text, head: Int, label: Text, head_place: Place }
+// Words count from 1, and the root's head is 0.
+type Head = Int where it >= 0
+
+// The root's label is empty.
+type Entry { word: Text, head: Head, label: Text, head_place: Place }
 
 const word_field = 1
 
@@ -49,6 +90,8 @@ fn Line.is_skipped(self) -> Bool {
 fn is_number(text: Str) -> Bool { not text.is_empty() and text.bytes.all(b => b.is_digit()) }
 
 fn Line.entry(self, number: Int) -> Entry {
+  claim if succeeds { says(self, number, result) }
+
   (head_field, label_field) = match @fields.size {
     4 => (2, 3)
     10 => (6, 7)
@@ -98,9 +141,25 @@ fn as_word(text: Str) -> Text? {
 
 fn tree_of(entries: [Entry]) -> Tree {
   require not entries.is_empty()
+  claim if succeeds {
+    result.words.size == entries.size
+      and every at, entry in entries { has_entry(result, at, entry) }
+  }
 
   var arcs = List<Arc>()
   for dependent, entry in entries {
+    invariant every arc in arcs {
+      arc.dependent < dependent and entries[arc.dependent].head > 0
+    }
+
+    invariant every done in 0..dependent {
+      entries[done].head == 0 or any arc in arcs {
+        arc.dependent == done
+          and arc.head + 1 == entries[done].head
+          and arc.label == entries[done].label
+      }
+    }
+
     if entry.head > entries.size { fail Refusal { place: entry.head_place, fault: :bad_head } }
     if entry.head > 0 {
       arcs.push(Arc { head: entry.head - 1, dependent, label: entry.label })
