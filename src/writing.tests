@@ -1,6 +1,7 @@
 import random { Rng }
+import unicode
 import ./reading { read_sentences }
-import ./samples { awkward_tree, random_tree, random_words }
+import ./samples { awkward_tree, list_out, random_tree, random_words }
 
 fn random_sentences(edit rng: Rng) -> List<CommentedTree> {
   remarks: List<Text> = ["#", "# text = a\tb  ", "\u{200f}#===", "#1\tx\t0\troot"]
@@ -41,4 +42,34 @@ test "the check notices another word, head, label, comment or count of sentences
     ("3", "4"),
   )
   expect not reads_as(file.replace(right, wrong), sentences)
+}
+
+const noise = " \t\n\r#=-.|+[0129_?猫\u{301}\u{200b}\u{200d}\u{feff}\u{ad}\u{3000}ाൎ🏻".char_list()
+
+test "a damaged list is refused at a field, or can be written in both formats" (
+  seed: u32,
+  style: Style,
+  width: Width,
+) {
+  var rng = random.new(seed)
+  tree = awkward_tree(edit rng)
+  var chars = list_out(edit rng, tree).char_list()
+  for _ in 0..=rng.below(3) {
+    chars.insert(rng.below(chars.size), noise[rng.below(noise.size)])
+  }
+
+  file = "1\tFine\t0\t\n\n" + chars.map(c => "{c}").join("")
+  sentences = read_sentences(file) catch refusal {
+    var starts: List<Int> = [1]
+    for field in file.lines()[refusal.place.line - 1].split('\t') {
+      starts.push(starts[starts.size - 1] + unicode.display_width(field) + 1)
+    }
+
+    expect refusal.place.line >= 3 and starts.has(refusal.place.column)
+    return
+  }
+
+  for format in [Format.conllu, :drawings(style, width)] {
+    expect read_sentences(write(sentences, format)) == sentences
+  }
 }

@@ -10,6 +10,11 @@ def run(*arguments, code):
     return done.stdout.splitlines()
 
 
+def save(name, lines):
+    with open(name, "w") as file:
+        file.write("\n".join(lines))
+
+
 def many_sentences(label):
     return f"+-{label}-+\nv   |\nx   y\n===\n" * 50_000
 
@@ -45,3 +50,15 @@ for make, table_lines, disputed_arcs in [
     for width in ["80", "2000", "9223372036854775807"]:
         report = run("compare", "a", "b", "--width", width, code=1)
         assert sum(line.count("A:a B:b") for line in report) == disputed_arcs
+
+    # Each goes to a list, from that to a drawing, and back to the same list.
+    listed = run("conllu", "a", code=0)
+    save("list", listed)
+    assert run("compare", "a", "list", code=0)[-1].startswith("No disagreements")
+    for look in [["--width", "1"], ["--ascii"], ["--width", "9223372036854775807"]]:
+        save("drawn", run("draw", "list", *look, code=0))
+        assert run("conllu", "drawn", code=0) == listed
+
+# A cycle through 50,000 words is refused.
+save("ring", [f"{word}\tw\t{word % 50_000 + 1}\ta" for word in range(1, 50_001)])
+assert run("draw", "ring", code=2) == []
