@@ -1,7 +1,9 @@
 # Notes
 
 ## Open questions
-None.
+- Should a space always divide words in a drawing? After a prefix such as Malayalam's `ൎ`, it's read
+  as part of the word. For now that stays, since `table` and `compare` have to answer as before, so
+  `conllu` refuses such a word.
 
 ## Rules that must always hold
 1. In an accepted sentence, every word but the root has exactly one parent, and there are no cycles.

@@ -119,6 +119,9 @@ Proved, for every call that returns:
   rows of columns, so cutting the file into those is only tested. So are which characters count as
   which marks, reading the text of a word, tag or label, and finding and checking a root mark's
   stem.
+- A sentence that's accepted from a list is one tree too. It has just the words on its lines, which
+  are numbered in order, and each has the head and label in its own fields. Cutting the file into
+  sentences and fields, skipping lines, and reading the text of a word or label are only tested.
 - Two sentences are compared exactly when they have the same letters, and each word is placed at its
   own letters.
 - Two trees over the same words agree exactly when each word has the same head and label. A tree
@@ -136,6 +139,11 @@ Only tested:
 - That a good drawing isn't refused: random trees, drawn with random crossings, heights, line
   breaks and root marks, are read back, and every tree of up to five words passes the check for
   being one.
+- That a good list isn't refused, that a bad one is refused at its faulty field, and that every
+  command answers the same for a list as for a drawing of the same trees.
+- Which sentence a comment goes with, and that it's kept as written.
+- That `draw` and `conllu` don't refuse a sentence for failing to read back, even with words such as
+  `#tag` and `===` and labels such as `obj??`. [NOTES.md](NOTES.md) has the known exceptions.
 - That a damaged drawing is refused at the line and column of its fault, without a crash. An
   independent slow reader says which ones still show a tree, and those have to give that tree.
 - The rule for words that were divided differently, against a slow model, and that one text is
@@ -146,5 +154,8 @@ Only tested:
 - The printed tables, counts and messages, exit code 2, and inputs of 50,000 words or 1,000 nested
   arcs.
 
-Checked as it runs: that each redrawn label has room on its bar, and any index or sum that the
-compiler couldn't prove safe. If one of those fails, the program stops with exit code 101.
+Checked as it runs:
+- On every call, `draw` and `conllu` read their output back before they print it. Unless it gives
+  the same words, heads, labels and comments, they print nothing and exit with 2.
+- That each label has room on its bar, and any index or sum that the compiler couldn't prove safe.
+  If one of those fails, the program stops with exit code 101.
