@@ -1,9 +1,9 @@
 # Notes
 
 ## Open questions
-- Should a space always divide words in a drawing? After a prefix such as Malayalam's `ൎ`, it's read
-  as part of the word. For now that stays, since `table` and `compare` have to answer as before, so
-  `conllu` refuses such a word.
+- Should `conllu` quote a word or label that itself looks quoted, such as a drawn `","`? For now it
+  writes `""","""`, since rule 7 needs it to read back. But CoNLL-U has no quoting, so other tools
+  will see the extra marks. Likewise, a treebank's own word `"a"` is now read as `a`.
 
 ## Rules that must always hold
 1. In an accepted sentence, every word but the root has exactly one parent, and there are no cycles.
@@ -17,6 +17,9 @@
    labels and comments, at any width and in either style.
 8. A list is accepted only if each sentence is one tree. A tree gives the same table, disagreements
    and drawing whether it came from a list or a drawing.
+9. A list that's saved with quotes gives just the words, heads, labels and comments that were in its
+   cells.
+10. Quotes mean nothing special in a drawing, and never cause one to be read as a list.
 
 ## Other rules
 - A run stops at the first refusal, and then prints nothing on standard output.
@@ -36,6 +39,7 @@
 - Invisible characters take no column, don't divide words and aren't letters in a comparison.
   They don't change a bar, a stem, an arrowhead, a comment or a divider. A soft hyphen does take a
   column, as in a terminal. Control characters are refused.
+- A prefix such as Malayalam's `ൎ` keeps the space after it in a drawing, as no real word ends in one.
 - Columns follow the order of the file, so a right-to-left script is read in its logical order.
 - A lone `===` has to be indented to be read as a word.
 - A `#` line is a comment even right below a row of stems. If the last two rows above it are just
@@ -60,11 +64,17 @@
   Words are spread out only to make room for stems, labels and tags.
 - A file is a list if its first line that's neither blank nor a comment starts with a digit from 0
   to 9 and has a tab inside it. Tabs at the end of that line don't count, as a drawing may have them.
+  The digit may also start a quoted field, with spaces on either side of the opening quote.
+- Invisible characters around a quoted field are dropped, as spaces are. Quotes come off only once.
+- A line whose fields are all empty or quoted spaces is blank. One with a `""` isn't.
+- A quoted comment keeps the spaces inside its quotes, and loses those around them. So `" # a"` isn't
+  a comment, just as it isn't without the quotes. Its later fields keep their quotes.
 - A list may mix lines of four and ten fields. A skipped line may have any number.
 - A list is refused at column 1 for a wrong count of fields. It's refused at the field for a number
   out of order, a head that's neither 0 nor a word of the sentence, and a word or label that no
   drawing could hold. A second root is refused at its head, and a cycle at its earliest word's head.
-- A field starts right after its tab, even if spaces come first. A tab is one column.
+- A field starts right after its tab, even if spaces come first. A tab is one column, and so is
+  each quote.
 - A label in a list has to be whole, so `-obj` is refused, and isn't read as `obj`.
 - `draw` lays a tree out as a redrawing is, with plain labels and no root mark. A line of words that
   would be taken for a comment or a divider is indented by one space, with its arcs, and that space
@@ -75,6 +85,7 @@
 - A sentence's comments are those between the same dividers, or in a list the same blank lines.
   Comments with no sentence there go with the next one, or else with the last.
 - Comments are printed as written, but without any byte-order mark or a CR at the end.
+- `conllu` quotes a word or label only if it would otherwise be read as quoted.
 - `draw` and `conllu` refuse a sentence, by its number, if it wouldn't read back. The known cases are
   a joiner after a sign that's stored as ASCII (the Kelvin sign, as `K`), and for `conllu`, a drawn
   word in which a prefix such as `ൎ` has taken in the space after it.
