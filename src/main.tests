@@ -521,3 +521,120 @@ test "what wouldn't read back the same isn't printed" with scenarios {
       == trouble("-: sentence 2 has a word or label that wouldn't read back the same")
   })
 }
+
+test "a spreadsheet's quotes don't end up in the table" with scenarios {
+  list = """
+    1\t""\""\t2\tpunct
+    2\tGo\t5\tccomp
+    3\t","\t2\tpunct
+    4\t""\""\t2\tpunct
+    5\tsaid\t0\troot
+    6\t"Ana, Jr."\t5\tnsubj
+
+    """
+  stdout = """
+    #  word      head  head word  label
+    1  "            2  Go         punct
+    2  Go           5  said       ccomp
+    3  ,            2  Go         punct
+    4  "            2  Go         punct
+    5  said         0  -          root
+    6  Ana,_Jr.     5  said       nsubj
+
+    """
+  with_tool(() => {
+    write_file("sheet.tsv", list)
+    expect run_command("table sheet.tsv") == CommandResult { stdout }
+  })
+}
+
+test "a list with quotes is spelled the same as a drawing without them" with scenarios {
+  list = """
+    1\tWell\t3\tdiscourse\r
+    2\t","\t1\tpunct\r
+    3\tgo\t0\t\r
+
+    """
+  drawing = """
+    +--discourse--+
+    |+-punct-+    |
+    v|       v    |
+    Well     ,    go
+
+    """
+  stdout = """
+    A: sheet.tsv
+    B: ana.txt
+
+    No disagreements in 1 sentence.
+
+    """
+  with_tool(() => {
+    write_file("sheet.tsv", list)
+    write_file("ana.txt", drawing)
+    expect run_command("compare sheet.tsv ana.txt") == CommandResult { stdout }
+  })
+}
+
+test "a field that isn't quoted keeps its quotation marks" with scenarios {
+  list = """
+    1\t"\t"\tX\t_\t_\t2\tpunct\t_\t_
+    2\t"Well\t"Well\tX\t_\t_\t0\troot\t_\t_
+    3\t5"\t5"\tX\t_\t_\t2\tobj\t_\t_
+    4\t""\t""\tX\t_\t_\t2\tpunct\t_\t_
+    5\t"a"b"\t"a"b"\tX\t_\t_\t2\tdep\t_\t_
+    6\t""\"\t""\"\tX\t_\t_\t2\tpunct\t_\t_
+
+
+    """
+  stdout = """
+    #  word   head  head word  label
+    1  "         2  "Well      punct
+    2  "Well     0  -          root
+    3  5"        2  "Well      obj
+    4  ""        2  "Well      punct
+    5  "a"b"     2  "Well      dep
+    6  ""\"       2  "Well      punct
+
+    """
+  with_tool(() => {
+    write_file("bank.conllu", list)
+    expect run_command("table bank.conllu") == CommandResult { stdout }
+  })
+}
+
+test "quotes mean nothing special in a drawing" with scenarios {
+  input = """
+    "#1"
+    ===
+    +-"q"-+
+    |     v
+    say  ","
+
+    """
+  stdout = """
+    #  word  head  head word  label
+    1  "#1"     0  -          root
+
+    #  word  head  head word  label
+    1  say      0  -          root
+    2  ","      1  say        "q"
+
+    """
+  with_tool(() => {
+    expect run_command("table -", input: input) == CommandResult { stdout }
+  })
+}
+
+test "a tab divides fields, even between quotes" with scenarios {
+  list = """
+    1\teat\t0\troot
+    2\t"red\trice"\t1\tobj
+
+    """
+  with_tool(() => {
+    write_file("sheet.tsv", list)
+    expect run_command("table sheet.tsv")
+      == trouble("sheet.tsv:2:1: a word needs 4 or 10 fields, divided by tabs, but this line has 5")
+  })
+}

@@ -3,6 +3,7 @@ import unicode
 import ./bars { as_label }
 import ./cells { Row, is_blank }
 import ./file_lines { is_comment }
+import ./quotes { unquote }
 import ./refusal { Fault, Place, Refusal }
 import ./tree { Arc, NotATree, Tree, cycle_from_earliest }
 
@@ -14,8 +15,15 @@ pub fn is_word_list(lines: [Str]) -> Bool {
     and first.trim_end().has('\t')
 }
 
-// A spreadsheet saves an empty row as a line of tabs.
-pub fn is_empty_line(line: Str) -> Bool { line.chars.all(c => is_padding(c)) }
+// A spreadsheet saves an empty row as a line of tabs, and may quote a cell that has only spaces.
+pub fn is_empty_line(line: Str) -> Bool {
+  line.split('\t').all(field => cell_in(field).chars.all(c => is_padding(c)))
+}
+
+// What was in the cell that a spreadsheet saved as `field`.
+fn cell_in(field: Str) -> Text { unquote(without_padding(field)) else field }
+
+fn without_padding(text: Str) -> Str { unicode.trim_where(text, c => is_padding(c)) }
 
 fn is_padding(c: Char) -> Bool {
   c.is_space() or (unicode.is_default_ignorable(c) and unicode.char_width(c) == 0)
@@ -70,6 +78,7 @@ spec fn has_entry(tree: Tree, at: Size, entry: Entry) -> Bool {
   }
 }
 
+// The fields are as they stand in the file, with any quotes.
 type Line { number: Int, fields: List<Str> }
 
 // Words count from 1, and the root's head is 0.
@@ -111,13 +120,14 @@ fn Line.entry(self, number: Int) -> Entry {
   Entry { word, head, label, head_place: @place(head_field) }
 }
 
-// A field that holds a number, without the spaces or invisible characters around it.
-fn Line.bare(self, field: Size) -> Str { unicode.trim_where(@fields[field], c => is_padding(c)) }
+// A cell that holds a number, without the spaces or invisible characters around it.
+fn Line.bare(self, field: Size) -> Text { without_padding(cell_in(@fields[field])) }
 
-// A field without the spaces around it. An invisible character that touches the text may be part of
+// A cell without the spaces around it. An invisible character that touches the text may be part of
 // it, as in an emoji.
 fn Line.text(self, field: Size) -> Text {
-  (before, rest) = unicode.split_prefix_where(@fields[field], c => is_padding(c))
+  cell = cell_in(@fields[field])
+  (before, rest) = unicode.split_prefix_where(cell, c => is_padding(c))
   (text, after) = unicode.split_suffix_where(rest, c => is_padding(c))
   (_, first) = unicode.split_suffix_where(before, c => not c.is_space())
   (last, _) = unicode.split_prefix_where(after, c => not c.is_space())

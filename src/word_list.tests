@@ -120,3 +120,32 @@ test "a list and a drawing give the same tree" (seed: u32) {
   expect read_sentences(list_out(edit rng, tree))[0].tree == tree
   expect read_sentences(scribble(edit rng, tree))[0].tree == tree
 }
+
+test "any field may be quoted, with spaces on either side of its quotes" {
+  space = each("", " ", "\u{3000}", "\u{200b}")
+  fields = ["2", `a ""b""`, "1", "x, y"].map(text => "{space}\"{space}{text} \"{space}")
+  expect read(["1;see;0;", fields.join(";")]) == `see a_"b"<1:x, y`
+}
+
+expect read([`1;"""a""";0;`, `2;"""""""a""""""";1;"""b"""`]) == `"a" """a"""<1:"b"`
+
+test "a line with a quoted number is skipped too" {
+  expect read(["1;x;0;", each(`"1-2";xy`, ` " 1.1 " ;_;_;_`), "2;y;1;a"]) == "x y<1:a"
+}
+
+test "a line of quoted spaces is blank, but an empty pair of quotes isn't" {
+  expect read(["1;x;0;", each(`" "`, `;"  "; " ";`), "1;y;0;"]) == "x / y"
+  expect read(["1;x;0;", `"";"";"";""`, "1;y;0;"]) == "2:1: this should be word number 2"
+}
+
+test "quoted text is refused as a field is, at a column that counts the quotes" {
+  expect read(["1;x;0;", `"3";y;1;a`]) == "2:1: this should be word number 2"
+  expect read(["1;x;0;", `"2";" ";1;a`]) == `2:5: no drawing could hold the word ""`
+  expect read(["1;x;0;", `"2";"""";` + each(`"3"`, `""`, `"1`, `"""1"""`) + ";a"])
+    == "2:10: a head is 0 or the number of a word in this sentence"
+  expect read(["1;x;0;", `"2";"猫";"1";"a|b"`]) == `2:14: no drawing could hold the label "a|b"`
+}
+
+test "a line's end divides fields, even between quotes" {
+  expect read([`1;"x;0;`, `2;y";1;a`]) == `"x y"<1:a`
+}
