@@ -638,3 +638,23 @@ test "a tab divides fields, even between quotes" with scenarios {
       == trouble("sheet.tsv:2:1: a word needs 4 or 10 fields, divided by tabs, but this line has 5")
   })
 }
+
+test "conllu quotes just the words and labels that would be read as quoted" with scenarios {
+  input = """
+    +-"q"-++-5"-+
+    |     v|    v
+    "     ","   ""
+
+    """
+  stdout = """
+    1\t"\t_\t_\t_\t_\t0\troot\t_\t_
+    2\t""\",""\"\t_\t_\t_\t_\t1\t""\"q""\"\t_\t_
+    3\t""\t_\t_\t_\t_\t2\t5"\t_\t_
+
+
+    """
+  with_tool(() => {
+    expect run_command("conllu -", input: input) == CommandResult { stdout }
+    expect run_command("table -", input: stdout) == run_command("table -", input: input)
+  })
+}

@@ -7,3 +7,5 @@ pub fn unquote(field: Str) -> Text? {
   if inside.is_empty() or inside.replace(`""`, "").has('"') { return none }
   inside.replace(`""`, `"`)
 }
+
+pub fn quote(text: Str) -> Text { `"` + text.replace(`"`, `""`) + `"` }

@@ -18,8 +18,8 @@ fn shuffled(edit rng: Rng, count: Size) -> List<Size> {
   order
 }
 
-// Some of these would make a comment or a divider of a line that they start, and some would join a
-// space beside them.
+// Some of these would make a comment or a divider of a line that they start, some would join a
+// space beside them, and some look like a quoted field.
 pub fn awkward_words(edit rng: Rng) -> List<Text> {
   awkward: List<Text> = [
     "#",
@@ -35,6 +35,14 @@ pub fn awkward_words(edit rng: Rng) -> List<Text> {
     "ाक",
     "കൎ",
     "🏻",
+    `"`,
+    `""`,
+    `","`,
+    `""""`,
+    `"#1"`,
+    `"1"`,
+    `"a""b"`,
+    `"a"b"`,
   ]
   var words = random_words(edit rng)
   for edit word in words {
@@ -52,9 +60,23 @@ pub fn random_words(edit rng: Rng) -> List<Text> {
 // Any tree can come out, so most have arcs that cross.
 pub fn random_tree(edit rng: Rng, words: [Text]) -> Tree { labeled_tree(edit rng, words, labels) }
 
-// Some of these labels would pass for a line at the end of a bar, and some would join the bar.
+// Some of these labels would pass for a line at the end of a bar, some would join the bar, and some
+// look like a quoted field.
 pub fn awkward_tree(edit rng: Rng) -> Tree {
-  awkward: List<Text> = ["obj??", "==a", "__", "**x y**", "ーー", "ाक", "കൎ", "ำ??", "a", "主語"]
+  awkward: List<Text> = [
+    "obj??",
+    "==a",
+    "__",
+    "**x y**",
+    "ーー",
+    "ाक",
+    "കൎ",
+    "ำ??",
+    "a",
+    "主語",
+    `"q"`,
+    `" "`,
+  ]
   words = awkward_words(edit rng)
   labeled_tree(edit rng, words, awkward)
 }

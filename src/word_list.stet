@@ -3,7 +3,7 @@ import unicode
 import ./bars { as_label }
 import ./cells { Row, is_blank }
 import ./file_lines { is_comment }
-import ./quotes { unquote }
+import ./quotes { quote, unquote }
 import ./refusal { Fault, Place, Refusal }
 import ./tree { Arc, NotATree, Tree, cycle_from_earliest }
 
@@ -22,6 +22,11 @@ pub fn is_empty_line(line: Str) -> Bool {
 
 // What was in the cell that a spreadsheet saved as `field`.
 fn cell_in(field: Str) -> Text { unquote(without_padding(field)) else field }
+
+// The field that's read as `cell`. CoNLL-U has no quoting, so only what looks quoted gets any.
+pub fn field_for(cell: Str) -> Text {
+  if cell_in(cell) == cell { cell } else { quote(cell) }
+}
 
 fn without_padding(text: Str) -> Str { unicode.trim_where(text, c => is_padding(c)) }
 

@@ -1,6 +1,7 @@
 // Writes whole sentences with their comments, as a file that the program can read again.
 import ./drawing { Style, draw_tree }
 import ./reading { CommentedTree, read_sentences }
+import ./word_list { field_for }
 
 pub type Format = drawings(style: Style, width: Int) | conllu
 
@@ -47,11 +48,11 @@ fn write_conllu(sentences: [CommentedTree]) -> Text {
     file.add(comment_lines(sentence))
     for at, word in sentence.tree.words {
       head_and_label = match sentence.tree.parents[at] {
-        some(parent) => "{parent.word + 1}\t{parent.label}"
+        some(parent) => "{parent.word + 1}\t{field_for(parent.label)}"
         none => "0\troot"
       }
 
-      file.add("{at + 1}\t{word}\t_\t_\t_\t_\t{head_and_label}\t_\t_\n")
+      file.add("{at + 1}\t{field_for(word)}\t_\t_\t_\t_\t{head_and_label}\t_\t_\n")
     }
 
     file.add("\n")
