@@ -658,3 +658,69 @@ test "conllu quotes just the words and labels that would be read as quoted" with
     expect run_command("table -", input: stdout) == run_command("table -", input: input)
   })
 }
+
+test "a quoted comment loses its quotes, and any other keeps them" with scenarios {
+  input = """
+    "# text = Yes, sir"\t\t\t
+    "# ""Yes, sir"" is polite."
+    1\tYes\t0\troot
+    2\t","\t3\tpunct
+    3\tsir\t1\tvocative
+    \t\t\t
+    # "a", as ""typed""
+    1\t"#1, please"\t0\troot
+
+    """
+  stdout = """
+    # text = Yes, sir\t\t\t
+    # "Yes, sir" is polite.
+     +-vocative--+
+     |  +-punct-+|
+     |  v       |v
+    Yes ,       sir
+    ===
+    # "a", as ""typed""
+     #1,_please
+
+    """
+  with_tool(() => {
+    expect run_command("draw - --ascii", input: input) == CommandResult { stdout }
+  })
+}
+
+test "a list may have every cell quoted" with scenarios {
+  input = """
+    "1"\t"Vive"\t"0"\t"root"
+    "2-3"\t"du"\t"_"\t"_"
+    "2"\t"de"\t"4"\t"case"
+    "3"\t "le" \t" 4 "\t"det"
+    "4"\t" New York "\t"1"\t"obl, arg"
+
+    """
+  stdout = """
+    1\tVive\t_\t_\t_\t_\t0\troot\t_\t_
+    2\tde\t_\t_\t_\t_\t4\tcase\t_\t_
+    3\tle\t_\t_\t_\t_\t4\tdet\t_\t_
+    4\tNew_York\t_\t_\t_\t_\t1\tobl, arg\t_\t_
+
+
+    """
+  with_tool(() => {
+    expect run_command("conllu -", input: input) == CommandResult { stdout }
+  })
+}
+
+test "a refusal's column counts the quotes" with scenarios {
+  list = """
+    "# Yes, no"
+    "1"\t"a,b"\t"2"\t"dep"
+    2\tc\t1\tdep
+    3\td\t0\troot
+
+    """
+  with_tool(() => {
+    write_file("sheet.tsv", list)
+    expect run_command("table sheet.tsv")
+      == trouble("sheet.tsv:2:11: the arcs form a cycle: a,b -> c -> a,b")
+  })
+}

@@ -5,7 +5,7 @@ import ./file_lines { comment_text, is_comment, is_divider }
 import ./refusal { Place, Refusal }
 import ./sentence { trace_sentence }
 import ./tree { Tree }
-import ./word_list { is_empty_line, is_word_list, read_list }
+import ./word_list { is_empty_line, is_word_list, list_comment, read_list }
 
 pub data CommentedTree { comments: List<Text>, tree: Tree }
 
@@ -17,7 +17,8 @@ pub fn read_sentences(file: Str) -> List<CommentedTree> {
   sections = lines.split_where(line => if is_list { is_empty_line(line) } else { is_divider(line) })
   for section in sections {
     for line in section {
-      if is_comment(line) { comments.push(comment_text(line)) }
+      comment = if is_list { list_comment(line) } else { drawing_comment(line) }
+      if take comment is some(text) { comments.push(text) }
     }
 
     found = if is_list { read_list(section, first_line) } else { read_drawing(section, first_line) }
@@ -34,6 +35,10 @@ pub fn read_sentences(file: Str) -> List<CommentedTree> {
 
   sentences[sentences.size - 1].comments.append(comments)
   sentences
+}
+
+fn drawing_comment(line: Str) -> Text? {
+  if is_comment(line) { comment_text(line) } else { none }
 }
 
 // Returns none if there are only blank lines and comments.

@@ -2,17 +2,26 @@
 import unicode
 import ./bars { as_label }
 import ./cells { Row, is_blank }
-import ./file_lines { is_comment }
+import ./file_lines { comment_text, is_comment }
 import ./quotes { quote, unquote }
 import ./refusal { Fault, Place, Refusal }
 import ./tree { Arc, NotATree, Tree, cycle_from_earliest }
 
 // Tabs at the end of a line don't count, since a drawing may have those.
 pub fn is_word_list(lines: [Str]) -> Bool {
-  first =
-    lines.first_where(line => not is_empty_line(line) and not is_comment(line)) else return false
-  first.chars.first_where(c => not unicode.is_default_ignorable(c)) is some('0'..='9')
+  first = lines.first_where(line => not is_empty_line(line) and list_comment(line) is none)
+    else return false
+  (field, _) = first.cut('\t')
+  start: Text = if quoted_text(field) is some(text) { without_padding(text) } else { field }
+  start.chars.first_where(c => not unicode.is_default_ignorable(c)) is some('0'..='9')
     and first.trim_end().has('\t')
+}
+
+// Returns none if `line` isn't a comment. Only its first field loses its quotes.
+pub fn list_comment(line: Str) -> Text? {
+  (field, _) = line.cut('\t')
+  cell = cell_in(field)
+  if is_comment(cell) { comment_text(cell + line[field.size..]) } else { none }
 }
 
 // A spreadsheet saves an empty row as a line of tabs, and may quote a cell that has only spaces.
@@ -21,12 +30,14 @@ pub fn is_empty_line(line: Str) -> Bool {
 }
 
 // What was in the cell that a spreadsheet saved as `field`.
-fn cell_in(field: Str) -> Text { unquote(without_padding(field)) else field }
+fn cell_in(field: Str) -> Text { quoted_text(field) else field }
 
 // The field that's read as `cell`. CoNLL-U has no quoting, so only what looks quoted gets any.
 pub fn field_for(cell: Str) -> Text {
-  if cell_in(cell) == cell { cell } else { quote(cell) }
+  if quoted_text(cell) is none { cell } else { quote(cell) }
 }
+
+fn quoted_text(field: Str) -> Text? { unquote(without_padding(field)) }
 
 fn without_padding(text: Str) -> Str { unicode.trim_where(text, c => is_padding(c)) }
 
@@ -39,7 +50,7 @@ pub fn read_list(lines: [Str], first_line: Int) -> Tree? {
   var word_lines = List<Line>()
   for index, text in lines {
     line = Line { number: first_line + index, fields: text.split('\t').list() }
-    if not is_comment(text) and not line.is_skipped() { word_lines.push(line) }
+    if list_comment(text) is none and not line.is_skipped() { word_lines.push(line) }
   }
 
   if word_lines.is_empty() { none } else { read_tree(word_lines) }

@@ -149,3 +149,33 @@ test "quoted text is refused as a field is, at a column that counts the quotes" 
 test "a line's end divides fields, even between quotes" {
   expect read([`1;"x;0;`, `2;y";1;a`]) == `"x y"<1:a`
 }
+
+test "a quoted comment is its text, and then its later fields as written" {
+  (line, comment) = each(
+    (`"# ""a"", b "`, `# "a", b `),
+    (` "#a" ;"b,c"; ;`, `#a;"b,c"; ;`),
+    ("\u{feff}\"#a\"\r\r", "#a"),
+    ("\"\u{200f}#a\u{feff}\r\"", "\u{200f}#a"),
+    (`#"a"`, `#"a"`),
+  )
+  file = "{line}\n1;x;0;\n{line}\n2;y;1;a".replace(";", "\t")
+  expect read_sentences(file)[0].comments == List.filled(2, comment.replace(";", "\t"))
+}
+
+test "a line isn't a comment unless its first field is quoted and the text starts with #" {
+  line = each(`"#a`, `"#a"b`, `"#a"b"`, `" #a"`, `"""#a"""`, `"#a;b"`, `;"#a"`)
+  expect read(["1;x;0;", line]).starts_with("2:1: a word needs 4 or 10 fields")
+}
+
+test "a list may begin with a quoted number" {
+  number = each(`"1"`, "\u{feff}\"1\"", ` "1" `, `" 1 "`, "\"1-2\";xy\n1")
+  expect read([each("", `"#a, b";;`, `" ";;`), "{number};x;0;"]) == "x"
+}
+
+test "quotes don't make a list of a drawing" {
+  word = each(`"1"`, `"#1"`, `"#""1"`, `""""`)
+  expect read([word + each("", ";;")]) == word
+  expect read(["# a;b", word, "===", word]) == "{word} / {word}"
+  expect read_sentences(word)[0].comments.is_empty()
+  expect read([each(`"1;x;0;`, `"x";1;0;`, `"#1";x`, `"""1""";x;0;`)]).ends_with("use spaces")
+}
