@@ -244,6 +244,28 @@ pub fn list_out(edit rng: Rng, tree: Tree) -> Text {
   list
 }
 
+// Saves rows of cells as a spreadsheet would. It quotes any cell that has a quote, and some others.
+pub fn save_sheet(edit rng: Rng, rows: [List<Text>]) -> Text {
+  var file = ""
+  for row in rows {
+    for at, cell in row {
+      if at > 0 { file.add("\t") }
+
+      is_quoted = cell.has('"') or (cell != "" and rng.chance(0.5))
+      if is_quoted { file.push('"') }
+      for c in cell.chars {
+        file.add(if c == '"' { `""` } else { "{c}" })
+      }
+
+      if is_quoted { file.push('"') }
+    }
+
+    file.add(pick(edit rng, ["\n", "\r\n"]))
+  }
+
+  file
+}
+
 // Builds a tree from words such as `the<2:det`, whose heads count from 1. The root has no `<`.
 pub fn parse_tree(text: Str) -> Tree {
   var words = List<Text>(), arcs = List<Arc>()

@@ -1,6 +1,8 @@
 import random
-import ./reading { read_sentences }
-import ./samples { describe, list_out, random_tree, random_words, scribble }
+import ./reading { CommentedTree, read_sentences }
+import ./samples {
+  awkward_tree, describe, list_out, random_tree, random_words, save_sheet, scribble,
+}
 
 // Describes the sentences, or else gives the refusal. Each ; in `lines` stands for a tab.
 fn read(lines: [Str]) -> Text {
@@ -178,4 +180,49 @@ test "quotes don't make a list of a drawing" {
   expect read(["# a;b", word, "===", word]) == "{word} / {word}"
   expect read_sentences(word)[0].comments.is_empty()
   expect read([each(`"1;x;0;`, `"x";1;0;`, `"#1";x`, `"""1""";x;0;`)]).ends_with("use spaces")
+}
+
+test "a list that's saved with quotes gives just what was in its cells" (seed: u32) {
+  var rng = random.new(seed), rows = List<List<Text>>()
+  remarks: List<Text> = ["#", "# a, b ", `#"`, `# "a" ""`, "\u{200f}#1"]
+  sentences = List.filled_by(rng.between(1, 3), _ => CommentedTree {
+    comments: List.filled_by(rng.below(3), _ => remarks[rng.below(remarks.size)]),
+    tree: awkward_tree(edit rng),
+  })
+
+  for sentence in sentences {
+    for comment in sentence.comments { rows.push([comment]) }
+    for at, parent in sentence.tree.parents {
+      if rng.chance(0.2) { rows.push(["{at}.1", `"`]) }
+      head = (parent?.word else -1) + 1
+      rows.push(["{at + 1}", sentence.tree.words[at], "{head}", parent?.label else ""])
+    }
+
+    rows.push(["", " ".repeat(rng.below(2)), "", ""])
+  }
+
+  expect read_sentences(save_sheet(edit rng, rows)) == sentences
+}
+
+// The sentences, or else a refusal's line and reason. Its column depends on the quotes.
+fn outcome(file: Str) -> Text {
+  sentences = read_sentences(file) catch refusal {
+    return "{refusal.place.line}: {refusal.fault.message()}"
+  }
+
+  sentences.map(sentence => describe(sentence.tree)).join(" / ")
+}
+
+test "quoting the cells of a damaged list changes neither its trees nor its refusal" (seed: u32) {
+  var rng = random.new(seed)
+  tree = random_tree(edit rng, random_words(edit rng))
+  var chars = list_out(edit rng, tree).char_list()
+  noise = " \t\n#-.|012\u{301}\u{200b}\u{200d}\u{3000}\u{1b}".char_list()
+  for _ in 0..=rng.below(3) {
+    chars.insert(rng.below(chars.size), noise[rng.below(noise.size)])
+  }
+
+  file = "1\tFine\t0\t\n\n" + chars.map(c => "{c}").join("")
+  rows = file.lines().map(line => line.split('\t').map(cell => "{cell}"))
+  expect outcome(save_sheet(edit rng, rows)) == outcome(file)
 }

@@ -15,6 +15,10 @@ def save(name, lines):
         file.write("\n".join(lines))
 
 
+def quote(cell):
+    return '"' + cell.replace('"', '""') + '"'
+
+
 def many_sentences(label):
     return f"+-{label}-+\nv   |\nx   y\n===\n" * 50_000
 
@@ -55,6 +59,8 @@ for make, table_lines, disputed_arcs in [
     listed = run("conllu", "a", code=0)
     save("list", listed)
     assert run("compare", "a", "list", code=0)[-1].startswith("No disagreements")
+    save("quoted", ["\t".join(map(quote, line.split("\t"))) if line else "" for line in listed])
+    assert run("conllu", "quoted", code=0) == listed
     for look in [["--width", "1"], ["--ascii"], ["--width", "9223372036854775807"]]:
         save("drawn", run("draw", "list", *look, code=0))
         assert run("conllu", "drawn", code=0) == listed
@@ -62,3 +68,8 @@ for make, table_lines, disputed_arcs in [
 # A cycle through 50,000 words is refused.
 save("ring", [f"{word}\tw\t{word % 50_000 + 1}\ta" for word in range(1, 50_001)])
 assert run("draw", "ring", code=2) == []
+
+# A word of a million quotation marks is read, and written again.
+line = "\t".join(["1", quote('"' * 1_000_000), "_", "_", "_", "_", "0", "root", "_", "_"])
+save("marks", [line])
+assert run("conllu", "marks", code=0) == [line, ""]
