@@ -3,7 +3,7 @@ import unicode
 import ./bars { as_label }
 import ./cells { Row, is_blank }
 import ./file_lines { comment_text, is_comment }
-import ./quotes { quote, unquote }
+import ./quotes { between_quotes, quote, unquote }
 import ./refusal { Fault, Place, Refusal }
 import ./tree { Arc, NotATree, Tree, cycle_from_earliest }
 
@@ -20,17 +20,14 @@ pub fn is_word_list(lines: [Str]) -> Bool {
 // Returns none if `line` isn't a comment. Only its first field loses its quotes.
 pub fn list_comment(line: Str) -> Text? {
   (field, _) = line.cut('\t')
-  cell = cell_in(field)
-  if is_comment(cell) { comment_text(cell + line[field.size..]) } else { none }
+  if not is_comment(without_outer_quotes(field)) { return none }
+  comment_text((quoted_text(field) else field) + line[field.size..])
 }
 
 // A spreadsheet saves an empty row as a line of tabs, and may quote a cell that has only spaces.
 pub fn is_empty_line(line: Str) -> Bool {
-  line.split('\t').all(field => cell_in(field).chars.all(c => is_padding(c)))
+  line.split('\t').all(field => without_outer_quotes(field).chars.all(c => is_padding(c)))
 }
-
-// What was in the cell that a spreadsheet saved as `field`.
-fn cell_in(field: Str) -> Text { quoted_text(field) else field }
 
 // The field that's read as `cell`. CoNLL-U has no quoting, so only what looks quoted gets any.
 pub fn field_for(cell: Str) -> Text {
@@ -38,6 +35,9 @@ pub fn field_for(cell: Str) -> Text {
 }
 
 fn quoted_text(field: Str) -> Text? { unquote(without_padding(field)) }
+
+// This is enough to tell a number, a blank or a comment, and saves copying every field.
+fn without_outer_quotes(field: Str) -> Str { between_quotes(without_padding(field)) else field }
 
 fn without_padding(text: Str) -> Str { unicode.trim_where(text, c => is_padding(c)) }
 
@@ -137,12 +137,15 @@ fn Line.entry(self, number: Int) -> Entry {
 }
 
 // A cell that holds a number, without the spaces or invisible characters around it.
-fn Line.bare(self, field: Size) -> Text { without_padding(cell_in(@fields[field])) }
+fn Line.bare(self, field: Size) -> Str { without_padding(without_outer_quotes(@fields[field])) }
+
+fn Line.text(self, field: Size) -> Text {
+  if quoted_text(@fields[field]) is some(cell) { trimmed(cell) } else { trimmed(@fields[field]) }
+}
 
 // A cell without the spaces around it. An invisible character that touches the text may be part of
 // it, as in an emoji.
-fn Line.text(self, field: Size) -> Text {
-  cell = cell_in(@fields[field])
+fn trimmed(cell: Str) -> Text {
   (before, rest) = unicode.split_prefix_where(cell, c => is_padding(c))
   (text, after) = unicode.split_suffix_where(rest, c => is_padding(c))
   (_, first) = unicode.split_suffix_where(before, c => not c.is_space())
