@@ -1,13 +1,83 @@
 // The double quotes that a spreadsheet may put around a cell when it saves a list.
 
-pub fn quote(text: Str) -> Text { `"` + text.replace(`"`, `""`) + `"` }
+// A spreadsheet that quotes `cell` writes `field`.
+spec fn is_saved_as(cell: [u8], field: [u8]) -> Bool {
+  cell.size > 0 and field == ['"'] + doubled(cell) + ['"']
+}
+
+spec fn doubled(cell: [u8]) -> [u8] {
+  first = cell.first() else return []
+  (if first == '"' { [first, first] } else { [first] }) + doubled(cell[1..])
+}
+
+pub fn quote(text: Str) -> Text {
+  claim if text.size > 0 { is_saved_as(text.bytes, result.bytes) }
+
+  proof replacing_doubles(text.bytes)
+  `"` + text.replace(`"`, `""`) + `"`
+}
 
 // Returns the text that `field` stands for, or none if it isn't quoted.
-pub fn unquote(field: Str) -> Text? { (try between_quotes(field)).replace(`""`, `"`) }
+pub fn unquote(field: Str) -> Text? {
+  // A quoted field gives just what was in its cell, and no other field is taken for one.
+  claim every cell: Text {
+    if is_saved_as(cell.bytes, field.bytes) { result == cell }
+  } by {
+    halving_undoes_doubling(cell.bytes)
+  }
+
+  claim if result is some(cell) { is_saved_as(cell.bytes, field.bytes) }
+
+  inside = try between_quotes(field)
+  proof doubling_undoes_halving(inside.bytes)
+  inside.replace(`""`, `"`)
+}
 
 // The text of a quoted field, with its own quotes still in pairs. Two quotes with nothing between
 // them are a word as they stand.
 pub fn between_quotes(field: Str) -> Str? {
   inside = try (try field.strip_prefix(`"`)).strip_suffix(`"`)
   if inside.is_empty() or inside.replace(`""`, "").has('"') { none } else { inside }
+}
+
+proof fn replacing_doubles(cell: [u8]) {
+  claim cell.replace(`"`, `""`) == doubled(cell)
+
+  if cell.size > 0 {
+    replace_step(cell, `"`, `""`)
+    replacing_doubles(cell[1..])
+  }
+}
+
+proof fn halving_undoes_doubling(cell: [u8]) {
+  claim doubled(cell).replace(`""`, `"`) == cell
+  claim not doubled(cell).replace(`""`, "").has('"')
+
+  if cell.size > 0 {
+    replace_step(doubled(cell), `""`, `"`)
+    replace_step(doubled(cell), `""`, "")
+    halving_undoes_doubling(cell[1..])
+  }
+}
+
+proof fn doubling_undoes_halving(inside: [u8]) {
+  require not inside.replace(`""`, "").has('"')
+  claim doubled(inside.replace(`""`, `"`)) == inside
+
+  if inside.size > 0 {
+    replace_step(inside, `""`, `"`)
+    replace_step(inside, `""`, "")
+    doubling_undoes_halving(inside[if inside.starts_with(`""`) { 2 } else { 1 }..])
+  }
+}
+
+// `replace` is defined by jumping to each match, but the lemmas above go a byte at a time.
+proof fn replace_step(text: [u8], part: [u8], other: [u8]) {
+  require text.size > 0, 1 <= part.size <= 2
+  claim text.replace(part, other)
+    == if text.starts_with(part) {
+      other + text[part.size..].replace(part, other)
+    } else {
+      [text[0]] + text[1..].replace(part, other)
+    }
 }

@@ -9,6 +9,11 @@ import ./tree { Arc, NotATree, Tree, cycle_from_earliest }
 
 // Tabs at the end of a line don't count, since a drawing may have those.
 pub fn is_word_list(lines: [Str]) -> Bool {
+  // Whatever quotes it has, a file isn't taken for a list unless there's a tab inside a line.
+  claim if result {
+    any line in lines { line.trim_end().has('\t') }
+  }
+
   first = lines.first_where(line => not is_empty_line(line) and list_comment(line) is none)
     else return false
   (field, _) = first.cut('\t')
