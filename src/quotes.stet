@@ -43,10 +43,7 @@ pub fn between_quotes(field: Str) -> Str? {
 proof fn replacing_doubles(cell: [u8]) {
   claim cell.replace(`"`, `""`) == doubled(cell)
 
-  if cell.size > 0 {
-    replace_step(cell, `"`, `""`)
-    replacing_doubles(cell[1..])
-  }
+  if cell.size > 0 { replacing_doubles(cell[1..]) }
 }
 
 proof fn halving_undoes_doubling(cell: [u8]) {
@@ -55,7 +52,6 @@ proof fn halving_undoes_doubling(cell: [u8]) {
 
   if cell.size > 0 {
     replace_step(doubled(cell), `""`, `"`)
-    replace_step(doubled(cell), `""`, "")
     halving_undoes_doubling(cell[1..])
   }
 }
@@ -66,12 +62,11 @@ proof fn doubling_undoes_halving(inside: [u8]) {
 
   if inside.size > 0 {
     replace_step(inside, `""`, `"`)
-    replace_step(inside, `""`, "")
     doubling_undoes_halving(inside[if inside.starts_with(`""`) { 2 } else { 1 }..])
   }
 }
 
-// `replace` is defined by jumping to each match, but the lemmas above go a byte at a time.
+// `replace` is defined by jumping to each match, but these lemmas go a byte at a time.
 proof fn replace_step(text: [u8], part: [u8], other: [u8]) {
   require text.size > 0, 1 <= part.size <= 2
   claim text.replace(part, other)
