@@ -71,12 +71,13 @@ Use UTF-8, a fixed-width font and no tabs. Wide characters such as 猫 take two 
 - **Spaces divide words,** so write `New_York` to make one word of two.
 - A line that starts with `#` is a comment, and a line of `===` separates sentences. So indent a
   drawing whose first word starts with `#`, as `draw` does.
+- Quotes mean nothing special in a drawing.
 
 ## Word lists
 Every command takes a word list wherever it takes a drawing, so `compare` may have one of each. A
 list can be saved from a spreadsheet, or be in CoNLL-U, the format of treebanks and parsers. A file
-is a list if its first line that's neither blank nor a comment starts with a digit and has a tab
-inside it, so leave out any row of headings.
+is a list if its first line that's neither blank nor a comment starts with a digit, quoted or not,
+and has a tab inside it, so leave out any row of headings.
 
 - **Each word has a line of fields,** divided by tabs. There are either four (number, word, head,
   label) or CoNLL-U's ten, of which only the 1st, 2nd, 7th and 8th are used.
@@ -86,15 +87,24 @@ inside it, so leave out any row of headings.
   Lines numbered like `1-2` or `1.1` are skipped.
 - **Spaces around a field are dropped,** and each space inside a word becomes `_`. Words and labels
   otherwise mean what they would in a drawing, so a label such as `obj|obl` is refused.
+- **A field may be quoted,** as a spreadsheet saves it: an opening `"`, some text with any `"` in it
+  doubled, and a closing `"`. It stands for that text, so `","` is the word `,` and `""""` is the
+  word `"`. Spaces around the quotes or the text are dropped. Numbers, heads and labels may be
+  quoted too, and a refusal's column counts the quotes.
+- **Any other field is read as it stands,** such as `"`, `""`, `"Well` or `5"`. Tabs and line ends
+  always divide fields, even between quotes.
+- **A line is also a comment if its first field is quoted text that starts with `#`.** The comment
+  is that text, and then the rest of the line as written.
 
 `arcs conllu FILE` prints CoNLL-U, with `_` in the six unused fields and the label `root` on the
 root. Underscores stay as they are. **Lemmas, parts of speech, features, skipped lines and the like
-are lost,** so don't save its output over a treebank.
+are lost,** so don't save its output over a treebank. A word or label that would be read as quoted
+is put in quotes, so a drawn `"a"` is printed as `"""a"""`. Other CoNLL-U tools won't take those off.
 
 ## Comments
 `draw` and `conllu` print all of a sentence's comments above it, in order and as written, without
-any byte-order mark. Comments that have no sentence of their own go with the next one, or else with
-the last.
+any byte-order mark or a spreadsheet's quotes. Comments that have no sentence of their own go with
+the next one, or else with the last.
 
 ## What counts as a disagreement
 Both files need the same sentences in the same order, with the same letters apart from spaces and
@@ -121,7 +131,12 @@ Proved, for every call that returns:
   stem.
 - A sentence that's accepted from a list is one tree too. It has just the words on its lines, which
   are numbered in order, and each has the head and label in its own fields. Cutting the file into
-  sentences and fields, skipping lines, and reading the text of a word or label are only tested.
+  sentences and fields, skipping lines, and reading a number, word or label from its field are only
+  tested.
+- Taking the quotes off a field gives exactly the text that a spreadsheet quoted, and no other field
+  is taken for a quoted one. Dropping the spaces around it, and that every word, number, label and
+  comment has its quotes taken off, are only tested.
+- A file with no tab inside a line is never taken for a list, whatever quotes it has.
 - Two sentences are compared exactly when they have the same letters, and each word is placed at its
   own letters.
 - Two trees over the same words agree exactly when each word has the same head and label. A tree
@@ -141,6 +156,8 @@ Only tested:
   being one.
 - That a good list isn't refused, that a bad one is refused at its faulty field, and that every
   command answers the same for a list as for a drawing of the same trees.
+- That random sheets, saved with quotes, give the words, heads, labels and comments in their cells,
+  and that a drawing keeps its quotes.
 - Which sentence a comment goes with, and that it's kept as written.
 - That `draw` and `conllu` don't refuse a sentence for failing to read back, even with words such as
   `#tag` and `===` and labels such as `obj??`. [NOTES.md](NOTES.md) has the known exceptions.
