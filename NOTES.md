@@ -39,7 +39,8 @@
 - Invisible characters take no column, don't divide words and aren't letters in a comparison.
   They don't change a bar, a stem, an arrowhead, a comment or a divider. A soft hyphen does take a
   column, as in a terminal. Control characters are refused.
-- A prefix such as Malayalam's `ൎ` keeps the space after it in a drawing, as no real word ends in one.
+- A prefix such as Malayalam's `ൎ` keeps the space after it in a drawing, as no real word ends in
+  one.
 - Columns follow the order of the file, so a right-to-left script is read in its logical order.
 - A lone `===` has to be indented to be read as a word.
 - A `#` line is a comment even right below a row of stems. If the last two rows above it are just
@@ -67,8 +68,8 @@
   The digit may also start a quoted field, with spaces on either side of the opening quote.
 - Invisible characters around a quoted field are dropped, as spaces are. Quotes come off only once.
 - A line whose fields are all empty or quoted spaces is blank. One with a `""` isn't.
-- A quoted comment keeps the spaces inside its quotes, and loses those around them. So `" # a"` isn't
-  a comment, just as it isn't without the quotes. Its later fields keep their quotes.
+- A quoted comment keeps the spaces inside its quotes, and loses those around them. The line's later
+  fields keep their quotes. `" # a"` isn't a comment, just as it isn't without the quotes.
 - A list may mix lines of four and ten fields. A skipped line may have any number.
 - A list is refused at column 1 for a wrong count of fields. It's refused at the field for a number
   out of order, a head that's neither 0 nor a word of the sentence, and a word or label that no
