@@ -118,37 +118,39 @@ The redrawing cuts the sentence wherever either person did. `did~ n't` means tha
 those parts as one word, and that person's stems stand on its first part.
 
 ## What's proved, and what's only tested
-Proved, for every call that returns:
+Proved for every input, unless the program stops with exit code 101 (see the end):
 - In an accepted sentence, every word but the root has exactly one parent, and no word is its own
   ancestor.
 - An accepted sentence has exactly the arcs that are drawn, and those that cross or continue keep
   their ends. A crossing is never taken for a corner, nor a corner for a crossing. Each stem runs
   straight down to its word, each tag is picked up exactly once, and the arrowhead is on the
   dependent. No mark is skipped. [src/bars_spec.stet](src/bars_spec.stet) and
-  [src/sentence_spec.stet](src/sentence_spec.stet) say what "drawn" means. The proof starts from
-  rows of columns, so cutting the file into those is only tested. So are which characters count as
-  which marks, reading the text of a word, tag or label, and finding and checking a root mark's
-  stem.
+  [src/sentence_spec.stet](src/sentence_spec.stet) say what "drawn" means. These parts are only
+  tested: cutting the file into sentences, rows and columns, leaving out comments, which characters
+  count as which marks, reading the text of a word, tag or label, refusing a bar with a gap in it,
+  and reading and checking a root mark.
 - A sentence that's accepted from a list is one tree too. It has just the words on its lines, which
   are numbered in order, and each has the head and label in its own fields. Cutting the file into
   sentences and fields, skipping lines, and reading a number, word or label from its field are only
   tested.
-- Taking the quotes off a field gives exactly the text that a spreadsheet quoted, and no other field
-  is taken for a quoted one. Dropping the spaces around it, and that every word, number, label and
-  comment has its quotes taken off, are only tested.
+- Taking the quotes off a field gives exactly the text that was in its cell, and no other field is
+  taken for a quoted one. This leaves out an empty cell, since `""` is read as it stands, and a cell
+  with a tab or a line end, which is cut there first. Dropping the spaces around a field, and taking
+  the quotes off every word, number, label and comment just once, are only tested.
 - A file with no tab inside a line is never taken for a list, whatever quotes it has.
-- Two sentences are compared exactly when they have the same letters, and each word is placed at its
-  own letters.
-- Two trees over the same words agree exactly when each word has the same head and label. A tree
-  holds nothing about heights or line widths.
+- Two sentences are compared if they have the same letters, and are refused otherwise. Words are
+  matched up by where they fall among those letters.
+- Two trees over the same words agree exactly when each word has the same head and label. The
+  comparison never sees how high or how wide the arcs were drawn.
 - However the rest was divided, a word that both kept whole is disputed exactly when its labels
   differ, its two heads share no letter, or only one person made it the root.
 - A sentence's table of disputes is given a row for each disputed word, even a root, and no other.
   Each row has that word's number, head and label. Laying it out and printing it are only tested.
 - A comparison that ends without trouble exits with 1 if a word of any sentence is disputed, and
   otherwise with 0. Pairing up the two files' sentences is only tested.
-- The bars that are packed for one line never run into each other, and no packing has fewer rows.
-  Working out how far each bar reaches, and drawing it, are only tested.
+- On each line that `draw` or `compare` draws, bars that overlap get different rows, and no other
+  choice of rows would take fewer. Working out how far each bar reaches, drawing it, and choosing
+  where to break the lines are only tested.
 
 Only tested:
 - That a good drawing isn't refused: random trees, drawn with random crossings, heights, line
@@ -173,6 +175,7 @@ Only tested:
 
 Checked as it runs:
 - On every call, `draw` and `conllu` read their output back before they print it. Unless it gives
-  the same words, heads, labels and comments, they print nothing and exit with 2.
+  the same words, heads, labels and comments that they read from your file, they print nothing and
+  exit with 2. That can't catch anything that was lost in reading your file.
 - That each label has room on its bar, and any index or sum that the compiler couldn't prove safe.
   If one of those fails, the program stops with exit code 101.
