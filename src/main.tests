@@ -724,3 +724,20 @@ test "a refusal's column counts the quotes" with scenarios {
       == trouble("sheet.tsv:2:11: the arcs form a cycle: a,b -> c -> a,b")
   })
 }
+
+test "a comment doesn't swallow the sentences after a lone CR" with scenarios {
+  list = "# id = 1\r1\tStop\t0\troot\r2\there\t1\tadvmod\r\r# id = 2\n1\tGo\t0\troot\n"
+  with_tool(() => {
+    write_file("a.tsv", list)
+    write_file("b.tsv", list.replace("advmod", "obl"))
+    expect run_command("compare a.tsv b.tsv")
+      == trouble("a.tsv:1:9: a comment can't have U+000D in it")
+  })
+}
+
+test "a comment can't send an escape to the terminal" with scenarios {
+  with_tool(() => {
+    expect run_command("draw -", input: "Go\n# \u{1b}[2J\n")
+      == trouble("-:2:3: a comment can't have U+001B in it")
+  })
+}
