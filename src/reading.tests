@@ -223,3 +223,68 @@ test "a comment is kept as written, but for byte-order marks and its line's endi
   expect comments_in("x\n\u{feff}# a\u{feff}b{each("\r\n", "\r\r\n", "\r", "\r\u{feff}\n")}")
     == "# ab"
 }
+
+// The lines of a list or a drawing, whose sentences have one or two words.
+fn short_sentences(edit rng: random.Rng, is_list: Bool) -> List<Text> {
+  var lines = List<Text>()
+  for sentence in 0..rng.between(2, 5) {
+    if sentence > 0 {
+      lines.push(if is_list { "" } else { "===" })
+    }
+
+    if rng.chance(0.3) { lines.push("# note") }
+    if is_list and rng.chance(0.3) { lines.push("1-2\txy\t_\t_") }
+
+    has_arc = rng.chance(0.4)
+    if is_list {
+      lines.push("1\tx\t0\t")
+      if has_arc { lines.push("2\ty\t1\ta") }
+    } else {
+      lines.append(if has_arc { ["+a+", "| v", "x y"] } else { ["x"] })
+    }
+  }
+
+  lines
+}
+
+fn word_count(file: Str) -> Int {
+  read_sentences(file).sum(sentence => sentence.tree.words.size)
+}
+
+test "whatever ends some of its lines, a file gives all its words or is refused" (seed: u32) {
+  var rng = random.new(seed)
+  for odd_ending in ["\r", "\u{b}", "\u{c}", "\u{85}", "\u{2028}", "\u{2029}"] {
+    lines = short_sentences(edit rng, is_list: rng.chance(0.7))
+    count = word_count(lines.join("\n"))
+    for start in 0..lines.size {
+      for end in start + 2..=lines.size {
+        file = [
+          lines[..start].join("\n"),
+          lines[start..end].join(odd_ending),
+          lines[end..].join("\n"),
+        ]
+        found = word_count(file.join("\n")) catch _ { continue }
+        expect found == count
+      }
+    }
+  }
+}
+
+test "a comment is refused at any control character or line separator, and keeps all else" {
+  (before, after, column) = each(
+    ("x\n#\t猫", "a\n", 5),
+    ("1\tx\t0\t\n\u{feff}# e\u{301}", "\ta\r\n", 4),
+    ("1\tx\t0\t\n\"#\"\"", "\"\n", 5),
+  )
+  for code in 0..0x2100 {
+    c = Char.of(u32(code)) else continue
+    if c == '\n' or (c is '\t' | '"' and before.has('"')) { continue }
+
+    file = "{before}{c}{after}"
+    if c != '\t' and (code < 0x20 or 0x7f <= code <= 0x9f or code is 0x2028 | 0x2029) {
+      expect read([file]).starts_with("2:{column}: a comment can't have U+")
+    } else {
+      expect comments_in(file).contains("{c}")
+    }
+  }
+}
