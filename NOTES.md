@@ -20,6 +20,8 @@
 9. A list that's saved with quotes gives just the words, heads, labels and comments that were in its
    cells.
 10. Quotes mean nothing special in a drawing, and never cause one to be read as a list.
+11. No sentence or word of my file vanishes without a refusal, except on a line that README.md calls
+    a comment or skipped.
 
 ## Other rules
 - A run stops at the first refusal, and then prints nothing on standard output.
@@ -86,6 +88,8 @@
 - A sentence's comments are those between the same dividers, or in a list the same blank lines.
   Comments with no sentence there go with the next one, or else with the last.
 - Comments are printed as written, but without any byte-order mark or a CR at the end.
+- A CR isn't at a comment's very end if a closing quote or a byte-order mark follows it. A tab in a
+  comment is one column. A sentence's comments are checked before the rest of it.
 - `conllu` quotes a word or label only if it would otherwise be read as quoted.
 - `draw` and `conllu` refuse a sentence, by its number, if it wouldn't read back. The known cases are
   a joiner after a sign that's stored as ASCII (the Kelvin sign, as `K`), and for `conllu`, a drawn

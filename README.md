@@ -85,6 +85,8 @@ and has a tab inside it, so leave out any row of headings.
   is ignored.
 - **Blank lines end a sentence,** even if they have tabs. A line that starts with `#` is a comment.
   Lines numbered like `1-2` or `1.1` are skipped.
+- **Lines end with LF or CR LF.** A word's line that follows a lone CR or another line break is
+  refused, even inside a skipped line or an unused field.
 - **Spaces around a field are dropped,** and each space inside a word becomes `_`. Words and labels
   otherwise mean what they would in a drawing, so a label such as `obj|obl` is refused.
 - **A field may be quoted,** as a spreadsheet saves it: an opening `"`, some text with any `"` in it
@@ -105,6 +107,9 @@ is put in quotes, so a drawn `"a"` is printed as `"""a"""`. Other CoNLL-U tools 
 `draw` and `conllu` print all of a sentence's comments above it, in order and as written, without
 any byte-order mark or a spreadsheet's quotes. Comments that have no sentence of their own go with
 the next one, or else with the last.
+
+A comment, in a list or a drawing, is refused at any control character, U+2028 or U+2029 in it. It
+may have tabs, and CRs at the very end of its line.
 
 ## What counts as a disagreement
 Both files need the same sentences in the same order, with the same letters apart from spaces and

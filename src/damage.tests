@@ -50,6 +50,7 @@ fn points_at_fault(lines: [Str], refusal: Refusal) -> Bool {
     :two_parents(_, _, _) => here is "v" | "▼"
     :bad_root_mark => onward.starts_with("root")
     :tab | :unprintable(_) | :root_has_parent(_, _) | :no_sentence => false
+    :control_in_comment(_) | :hidden_line(_) => false
     :field_count(_) | :out_of_order(_) | :bad_head | :bad_word(_) | :bad_label(_) => false
   }
 }

@@ -1,5 +1,6 @@
 // The lines of a file that are neither arcs nor words.
 import unicode
+import ./refusal { Place, Refusal }
 
 pub fn is_divider(line: Str) -> Bool {
   (rule, rest) = unicode.split_prefix_where(line, c => c == '=' or unicode.is_default_ignorable(c))
@@ -17,3 +18,16 @@ pub fn is_comment(line: Str) -> Bool {
 
 // A CR that's left at the end would become part of the line's ending once it was printed.
 pub fn comment_text(line: Str) -> Text { line.replace("\u{feff}", "").trim_end_chars("\r") }
+
+// A comment runs to the next LF, so any other line break in it would hide what follows. It's also
+// printed again, perhaps to a terminal. `line` is as it stands in the file, with any quotes.
+pub fn check_comment(number: Int, line: Str) {
+  (before, rest) = unicode.split_prefix_where(line.trim_end_chars("\r"), c => may_be_in_comment(c))
+  c = rest.chars.first() else return
+  column = 1 + unicode.display_width(before) + before.count("\t")
+  fail Refusal { place: Place { line: number, column }, fault: :control_in_comment(c) }
+}
+
+fn may_be_in_comment(c: Char) -> Bool {
+  c == '\t' or unicode.category(c) is not :control | :line_separator | :paragraph_separator
+}

@@ -1,7 +1,7 @@
 // Reads a file of drawings or a word list. In a drawing, a blank line ends a line of a sentence and
 // === ends the sentence. In a list, a blank line ends the sentence. In both, # starts a comment.
 import ./cells { Row }
-import ./file_lines { comment_text, is_comment, is_divider }
+import ./file_lines { check_comment, comment_text, is_comment, is_divider }
 import ./refusal { Place, Refusal }
 import ./sentence { trace_sentence }
 import ./tree { Tree }
@@ -16,9 +16,12 @@ pub fn read_sentences(file: Str) -> List<CommentedTree> {
   is_list = is_word_list(lines)
   sections = lines.split_where(line => if is_list { is_empty_line(line) } else { is_divider(line) })
   for section in sections {
-    for line in section {
+    for index, line in section {
       comment = if is_list { list_comment(line) } else { drawing_comment(line) }
-      if take comment is some(text) { comments.push(text) }
+      if take comment is some(text) {
+        check_comment(first_line + index, line)
+        comments.push(text)
+      }
     }
 
     found = if is_list { read_list(section, first_line) } else { read_drawing(section, first_line) }

@@ -219,9 +219,14 @@ test "comments with no sentence go with the next one, or else with the last" {
 }
 
 test "a comment is kept as written, but for byte-order marks and its line's ending" {
-  expect comments_in("\u{200f}#\te\u{301} \r b  \nx") == "\u{200f}#\te\u{301} \r b  "
-  expect comments_in("x\n\u{feff}# a\u{feff}b{each("\r\n", "\r\r\n", "\r", "\r\u{feff}\n")}")
+  expect comments_in("\u{200f}#\te\u{301} b  \nx") == "\u{200f}#\te\u{301} b  "
+  expect comments_in("x\n\u{feff}# a\u{feff}b{each("\r\n", "\r\r\n", "\r", "\u{feff}\r\n")}")
     == "# ab"
+}
+
+test "a CR in a comment is refused unless it's at the line's very end" {
+  expect read(["x", "# a\r" + each(" b", " ", "\t", "\u{feff}")])
+    == "2:4: a comment can't have U+000D in it"
 }
 
 // The lines of a list or a drawing, whose sentences have one or two words.
@@ -253,7 +258,7 @@ fn word_count(file: Str) -> Int {
 
 test "whatever ends some of its lines, a file gives all its words or is refused" (seed: u32) {
   var rng = random.new(seed)
-  for odd_ending in ["\r", "\u{b}", "\u{c}", "\u{85}", "\u{2028}", "\u{2029}"] {
+  for odd_ending in ["\r\n", "\r", "\u{b}", "\u{c}", "\u{85}", "\u{2028}", "\u{2029}"] {
     lines = short_sentences(edit rng, is_list: rng.chance(0.7))
     count = word_count(lines.join("\n"))
     for start in 0..lines.size {

@@ -8,6 +8,7 @@ pub data Refusal { place: Place, fault: Fault }
 pub type Fault =
   | tab
   | unprintable(Char)
+  | control_in_comment(Char)
   | stray_text(Text)
   | open_bar
   | gap_in_bar
@@ -32,6 +33,7 @@ pub type Fault =
   | root_has_parent(word: Text, parent: Text)
   | no_sentence
   | field_count(Int)
+  | hidden_line(Char)
   | out_of_order(expected: Int)
   | bad_head
   | bad_word(Text)
@@ -40,7 +42,8 @@ pub type Fault =
 pub fn Fault.message(self) -> Text {
   match self {
     :tab => "a tab has no fixed width, so use spaces"
-    :unprintable(c) => "U+{Int(c).hex(4).upper_ascii()} can't stand by itself in a drawing"
+    :unprintable(c) => "{code_of(c)} can't stand by itself in a drawing"
+    :control_in_comment(c) => "a comment can't have {code_of(c)} in it"
     :stray_text(text) => "\"{text}\" isn't part of an arc"
     :open_bar => "the arc that starts here has no right end"
     :gap_in_bar => "this arc has a gap in it"
@@ -68,9 +71,12 @@ pub fn Fault.message(self) -> Text {
       "\"{word}\" is marked as the root, but depends on \"{parent}\""
     :no_sentence => "there is no sentence in this file"
     :field_count(count) => "a word needs 4 or 10 fields, divided by tabs, but this line has {count}"
+    :hidden_line(c) => "another word starts after {code_of(c)} here, so end the line with LF"
     :out_of_order(expected) => "this should be word number {expected}"
     :bad_head => "a head is 0 or the number of a word in this sentence"
     :bad_word(text) => "no drawing could hold the word \"{text}\""
     :bad_label(text) => "no drawing could hold the label \"{text}\""
   }
 }
+
+fn code_of(c: Char) -> Text { "U+{Int(c).hex(4).upper_ascii()}" }

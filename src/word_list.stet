@@ -54,8 +54,10 @@ fn is_padding(c: Char) -> Bool {
 pub fn read_list(lines: [Str], first_line: Int) -> Tree? {
   var word_lines = List<Line>()
   for index, text in lines {
+    if list_comment(text) is not none { continue }
+
     line = Line { number: first_line + index, fields: text.split('\t').list() }
-    if list_comment(text) is none and not line.is_skipped() { word_lines.push(line) }
+    if line.is_skipped() { line.refuse_hidden_line() } else { word_lines.push(line) }
   }
 
   if word_lines.is_empty() { none } else { read_tree(word_lines) }
@@ -138,11 +140,27 @@ fn Line.entry(self, number: Int) -> Entry {
     as_label(@text(label_field)) else fail @refusal(label_field, :bad_label(@text(label_field)))
   }
 
+  @refuse_hidden_line()
   Entry { word, head, label, head_place: @place(head_field) }
 }
 
+// If a line was ended with a lone CR or the like, the next word's number is at the end of a field,
+// with at least three more after it. Those may all be fields that are never read.
+fn Line.refuse_hidden_line(self) {
+  for field in 1..@fields.size - 3 {
+    (before, after) = unicode.split_suffix_where(@fields[field], c => not is_line_break(c))
+    if before.chars.last() is some(c) and is_number(bare(after)) {
+      fail @refusal(field, :hidden_line(c))
+    }
+  }
+}
+
+fn is_line_break(c: Char) -> Bool { c is '\n'..='\r' | '\u{85}' | '\u{2028}' | '\u{2029}' }
+
 // A cell that holds a number, without the spaces or invisible characters around it.
-fn Line.bare(self, field: Size) -> Str { without_padding(without_outer_quotes(@fields[field])) }
+fn bare(field: Str) -> Str { without_padding(without_outer_quotes(field)) }
+
+fn Line.bare(self, field: Size) -> Str { bare(@fields[field]) }
 
 fn Line.text(self, field: Size) -> Text {
   if quoted_text(@fields[field]) is some(cell) { trimmed(cell) } else { trimmed(@fields[field]) }

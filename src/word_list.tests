@@ -157,7 +157,7 @@ test "a quoted comment is its text, and then its later fields as written" {
     (`"# ""a"", b "`, `# "a", b `),
     (` "#a" ;"b,c"; ;`, `#a;"b,c"; ;`),
     ("\u{feff}\"#a\"\r\r", "#a"),
-    ("\"\u{200f}#a\u{feff}\r\"", "\u{200f}#a"),
+    ("\"\u{200f}#a\u{feff}\"", "\u{200f}#a"),
     (`#"a"`, `#"a"`),
   )
   file = "{line}\n1;x;0;\n{line}\n2;y;1;a".replace(";", "\t")
@@ -225,4 +225,20 @@ test "quoting the cells of a damaged list changes neither its trees nor its refu
   file = "1\tFine\t0\t\n\n" + chars.map(c => "{c}").join("")
   rows = file.lines().map(line => line.split('\t').map(cell => "{cell}"))
   expect outcome(save_sheet(edit rng, rows)) == outcome(file)
+}
+
+test "a control character in a quoted comment is refused, inside its quotes or beside them" {
+  (line, column) = each(("\"#a\r\"", 4), ("\r\"#a\"", 1), ("\"#a\"\r;b", 5), ("\"#a\";\"\r\"", 7))
+  expect read(["1;x;0;", line]) == "2:{column}: a comment can't have U+000D in it"
+}
+
+test "a word can't hide after a lone CR, in a skipped line or in fields that aren't used" {
+  message = "another word starts after U+000D here, so end the line with LF"
+  expect read(["1-2;du;_;_\r{each("1", `"1"`)};de;0;\r2;le;1;det\r\r# b", "1;Go;0;"])
+    == "1:10: {message}"
+  expect read(["1;a;0;", "2;b;1;x\r\r1;c;0;\r\r1;d;0;"]) == "2:7: {message}"
+}
+
+test "a line break that hides no word is still ignored there" {
+  expect read(["1-2;a\rb;_;_\r", "1;x;a\u{2028}b;_\r;_;_;0;_;_;c\r2"]) == "x"
 }
