@@ -741,3 +741,41 @@ test "a comment can't send an escape to the terminal" with scenarios {
       == trouble("-:2:3: a comment can't have U+001B in it")
   })
 }
+
+test "a sheet may quote its empty cells" with scenarios {
+  sheet = [
+    `"# text";"Go, ""home""";"";""`,
+    `"1";"Go";"0";""`,
+    `"2";"home";"1";"obj"`,
+    `"";"";"";""`,
+    `"1";"Type";"0";""`,
+    `"2";"""""";"1";"obj"`,
+  ]
+  stdout = [
+    `# text;Go, "home";;`,
+    "1;Go;_;_;_;_;0;root;_;_",
+    "2;home;_;_;_;_;1;obj;_;_",
+    "",
+    "1;Type;_;_;_;_;0;root;_;_",
+    `2;"""""";_;_;_;_;1;obj;_;_`,
+    "",
+  ]
+  with_tool(() => {
+    write_file("sheet.tsv", tabbed(sheet).replace("\n", "\r\n"))
+    expect run_command("conllu sheet.tsv") == CommandResult { stdout: tabbed(stdout) }
+  })
+}
+
+// Each ; in `lines` stands for a tab.
+fn tabbed(lines: [Str]) -> Text { lines.map(line => "{line}\n").join("").replace(";", "\t") }
+
+test "a label or word that's left empty is refused, though it's quoted" with scenarios {
+  with_tool(() => {
+    write_file("sheet.tsv", tabbed([`"1";"Go";"0";""`, `"2";"home";"1";""`]))
+    expect run_command("table sheet.tsv")
+      == trouble(`sheet.tsv:2:16: no drawing could hold the label ""`)
+    write_file("bank.conllu", tabbed(["1;Go;go;X;_;_;0;root;_;_", `2;"";"";X;_;_;1;punct;_;_`]))
+    expect run_command("table bank.conllu")
+      == trouble(`bank.conllu:2:3: no drawing could hold the word ""`)
+  })
+}
