@@ -1,9 +1,7 @@
 // The double quotes that a spreadsheet may put around a cell when it saves a list.
 
 // A spreadsheet that quotes `cell` writes `field`.
-spec fn is_saved_as(cell: [u8], field: [u8]) -> Bool {
-  cell.size > 0 and field == ['"'] + doubled(cell) + ['"']
-}
+spec fn is_saved_as(cell: [u8], field: [u8]) -> Bool { field == ['"'] + doubled(cell) + ['"'] }
 
 spec fn doubled(cell: [u8]) -> [u8] {
   first = cell.first() else return []
@@ -11,7 +9,7 @@ spec fn doubled(cell: [u8]) -> [u8] {
 }
 
 pub fn quote(text: Str) -> Text {
-  claim if text.size > 0 { is_saved_as(text.bytes, result.bytes) }
+  claim is_saved_as(text.bytes, result.bytes)
 
   proof replacing_doubles(text.bytes)
   `"` + text.replace(`"`, `""`) + `"`

@@ -244,14 +244,16 @@ pub fn list_out(edit rng: Rng, tree: Tree) -> Text {
   list
 }
 
-// Saves rows of cells as a spreadsheet would. It quotes any cell that has a quote, and some others.
+// Saves rows of cells as a spreadsheet would. It quotes any cell that has a quote, and of the
+// others either none, some or all.
 pub fn save_sheet(edit rng: Rng, rows: [List<Text>]) -> Text {
+  share = [0.0, 0.5, 1.0][rng.below(3)]
   var file = ""
   for row in rows {
     for at, cell in row {
       if at > 0 { file.add("\t") }
 
-      is_quoted = cell.has('"') or (cell != "" and rng.chance(0.5))
+      is_quoted = cell.has('"') or rng.chance(share)
       if is_quoted { file.push('"') }
       for c in cell.chars {
         file.add(if c == '"' { `""` } else { "{c}" })

@@ -242,3 +242,14 @@ test "a word can't hide after a lone CR, in a skipped line or in fields that are
 test "a line break that hides no word is still ignored there" {
   expect read(["1-2;a\rb;_;_\r", "1;x;a\u{2028}b;_\r;_;_;0;_;_;c\r2"]) == "x"
 }
+
+test "a comment whose first cell is quoted gives just what was in its cells" (seed: u32) {
+  var rng = random.new(seed)
+  texts: List<Text> = ["", " ", "a, b ", `"`, `""`, `"a"`, "#", "1"]
+
+  // The quote in the first cell makes sure that it's quoted.
+  var cells: List<Text> = [`# 5"`]
+  for _ in 0..rng.below(11) { cells.push(texts[rng.below(texts.size)]) }
+  file = save_sheet(edit rng, [cells, ["1", "x", "0", ""]])
+  expect read_sentences(file)[0].comments == [cells.join("\t")]
+}
