@@ -1,9 +1,7 @@
 # Notes
 
 ## Open questions
-- Should `conllu` quote a word or label that itself looks quoted, such as a drawn `","`? For now it
-  writes `""","""`, since rule 7 needs it to read back. But CoNLL-U has no quoting, so other tools
-  will see the extra marks. Likewise, a treebank's own word `"a"` is now read as `a`.
+None.
 
 ## Rules that must always hold
 1. In an accepted sentence, every word but the root has exactly one parent, and there are no cycles.
@@ -17,8 +15,8 @@
    labels and comments, at any width and in either style.
 8. A list is accepted only if each sentence is one tree. A tree gives the same table, disagreements
    and drawing whether it came from a list or a drawing.
-9. A list that's saved with quotes gives just the words, heads, labels and comments that were in its
-   cells.
+9. A sheet gives just the words, heads and labels that were in its cells, whether it quotes every
+   cell or only those that need it. So does a comment, if its first cell is quoted.
 10. Quotes mean nothing special in a drawing, and never cause one to be read as a list.
 11. No sentence or word of my file vanishes without a refusal, except on a line that README.md calls
     a comment or skipped.
@@ -69,9 +67,9 @@
   to 9 and has a tab inside it. Tabs at the end of that line don't count, as a drawing may have them.
   The digit may also start a quoted field, with spaces on either side of the opening quote.
 - Invisible characters around a quoted field are dropped, as spaces are. Quotes come off only once.
-- A line whose fields are all empty or quoted spaces is blank. One with a `""` isn't.
-- A quoted comment keeps the spaces inside its quotes, and loses those around them. The line's later
-  fields keep their quotes. `" # a"` isn't a comment, just as it isn't without the quotes.
+- A line whose fields are all empty or quoted spaces is blank.
+- A quoted comment's cells keep the spaces inside their quotes, and lose those around them. `" # a"`
+  isn't a comment, just as it isn't without the quotes.
 - A list may mix lines of four and ten fields. A skipped line may have any number.
 - A list is refused at column 1 for a wrong count of fields. It's refused at the field for a number
   out of order, a head that's neither 0 nor a word of the sentence, and a word or label that no

@@ -93,10 +93,13 @@ and has a tab inside it, so leave out any row of headings.
   doubled, and a closing `"`. It stands for that text, so `","` is the word `,` and `""""` is the
   word `"`. Spaces around the quotes or the text are dropped. Numbers, heads and labels may be
   quoted too, and a refusal's column counts the quotes.
-- **Any other field is read as it stands,** such as `"`, `""`, `"Well` or `5"`. Tabs and line ends
-  always divide fields, even between quotes.
-- **A line is also a comment if its first field is quoted text that starts with `#`.** The comment
-  is that text, and then the rest of the line as written.
+- **A field `""` is an empty cell,** in a line of any length, so a row of them is blank. A
+  treebank's bare word `""` is therefore refused. Write that word or label as `""""""`, with six
+  quotes, as `conllu` does.
+- **Any other field is read as it stands,** such as `"`, `"Well` or `5"`. Tabs and line ends always
+  divide fields, even between quotes.
+- **A line is also a comment if its first field is quoted text that starts with `#`.** All of its
+  quoted cells then lose their quotes. Any other comment stays as written.
 
 `arcs conllu FILE` prints CoNLL-U, with `_` in the six unused fields and the label `root` on the
 root. Underscores stay as they are. **Lemmas, parts of speech, features, skipped lines and the like
@@ -139,9 +142,9 @@ Proved for every input, unless the program stops with exit code 101 (see the end
   sentences and fields, skipping lines, and reading a number, word or label from its field are only
   tested.
 - Taking the quotes off a field gives exactly the text that was in its cell, and no other field is
-  taken for a quoted one. This leaves out an empty cell, since `""` is read as it stands, and a cell
-  with a tab or a line end, which is cut there first. Dropping the spaces around a field, and taking
-  the quotes off every word, number, label and comment just once, are only tested.
+  taken for a quoted one. That includes an empty cell, but not one with a tab or a line end, which
+  is cut there first. Dropping the spaces around a field, and taking the quotes off every word,
+  number, label and comment just once, are only tested.
 - A file with no tab inside a line is never taken for a list, whatever quotes it has.
 - Two sentences are compared if they have the same letters, and are refused otherwise. Words are
   matched up by where they fall among those letters.
@@ -163,8 +166,8 @@ Only tested:
   being one.
 - That a good list isn't refused, that a bad one is refused at its faulty field, and that every
   command answers the same for a list as for a drawing of the same trees.
-- That random sheets, saved with quotes, give the words, heads, labels and comments in their cells,
-  and that a drawing keeps its quotes.
+- That random sheets give the words, heads, labels and comments in their cells, whether they quote
+  every cell or only some, and that a drawing keeps its quotes.
 - Which sentence a comment goes with, and that it's kept as written.
 - That `draw` and `conllu` don't refuse a sentence for failing to read back, even with words such as
   `#tag` and `===` and labels such as `obj??`. [NOTES.md](NOTES.md) has the known exceptions.

@@ -581,7 +581,7 @@ test "a field that isn't quoted keeps its quotation marks" with scenarios {
     1\t"\t"\tX\t_\t_\t2\tpunct\t_\t_
     2\t"Well\t"Well\tX\t_\t_\t0\troot\t_\t_
     3\t5"\t5"\tX\t_\t_\t2\tobj\t_\t_
-    4\t""\t""\tX\t_\t_\t2\tpunct\t_\t_
+    4\t""\"""\"\t""\tX\t_\t_\t2\tpunct\t_\t_
     5\t"a"b"\t"a"b"\tX\t_\t_\t2\tdep\t_\t_
     6\t""\"\t""\"\tX\t_\t_\t2\tpunct\t_\t_
 
@@ -649,7 +649,7 @@ test "conllu quotes just the words and labels that would be read as quoted" with
   stdout = """
     1\t"\t_\t_\t_\t_\t0\troot\t_\t_
     2\t""\",""\"\t_\t_\t_\t_\t1\t""\"q""\"\t_\t_
-    3\t""\t_\t_\t_\t_\t2\t5"\t_\t_
+    3\t""\"""\"\t_\t_\t_\t_\t2\t5"\t_\t_
 
 
     """

@@ -31,11 +31,10 @@ pub fn unquote(field: Str) -> Text? {
   inside.replace(`""`, `"`)
 }
 
-// The text of a quoted field, with its own quotes still in pairs. Two quotes with nothing between
-// them are a word as they stand.
+// The text of a quoted field, with its own quotes still in pairs.
 pub fn between_quotes(field: Str) -> Str? {
   inside = try (try field.strip_prefix(`"`)).strip_suffix(`"`)
-  if inside.is_empty() or inside.replace(`""`, "").has('"') { none } else { inside }
+  if inside.replace(`""`, "").has('"') { none } else { inside }
 }
 
 proof fn replacing_doubles(cell: [u8]) {

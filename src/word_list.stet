@@ -22,14 +22,15 @@ pub fn is_word_list(lines: [Str]) -> Bool {
     and first.trim_end().has('\t')
 }
 
-// Returns none if `line` isn't a comment. Only its first field loses its quotes.
+// Returns none if `line` isn't a comment. Its fields lose their quotes only if the first has some.
 pub fn list_comment(line: Str) -> Text? {
   (field, _) = line.cut('\t')
   if not is_comment(without_outer_quotes(field)) { return none }
-  comment_text((quoted_text(field) else field) + line[field.size..])
+  if quoted_text(field) is none { return comment_text(line) }
+  comment_text(line.split('\t').map(each => quoted_text(each) else each).join("\t"))
 }
 
-// A spreadsheet saves an empty row as a line of tabs, and may quote a cell that has only spaces.
+// A spreadsheet saves an empty row as a line of tabs, and may quote its empty or blank cells.
 pub fn is_empty_line(line: Str) -> Bool {
   line.split('\t').all(field => without_outer_quotes(field).chars.all(c => is_padding(c)))
 }

@@ -135,9 +135,9 @@ test "a line with a quoted number is skipped too" {
   expect read(["1;x;0;", each(`"1-2";xy`, ` " 1.1 " ;_;_;_`), "2;y;1;a"]) == "x y<1:a"
 }
 
-test "a line of quoted spaces is blank, but an empty pair of quotes isn't" {
-  expect read(["1;x;0;", each(`" "`, `;"  "; " ";`), "1;y;0;"]) == "x / y"
-  expect read(["1;x;0;", `"";"";"";""`, "1;y;0;"]) == "2:1: this should be word number 2"
+test "a line of quoted spaces or empty cells is blank, however many it has" {
+  blank = each(`" "`, `;"  "; " ";`, `""`, `"";"";"";""`, ` "" ` + `;""`.repeat(9))
+  expect read([blank, "1;x;0;", blank, "1;y;0;"]) == "x / y"
 }
 
 test "quoted text is refused as a field is, at a column that counts the quotes" {
@@ -152,10 +152,12 @@ test "a line's end divides fields, even between quotes" {
   expect read([`1;"x;0;`, `2;y";1;a`]) == `"x y"<1:a`
 }
 
-test "a quoted comment is its text, and then its later fields as written" {
+test "a comment's cells lose their quotes only if the first is quoted" {
   (line, comment) = each(
     (`"# ""a"", b "`, `# "a", b `),
-    (` "#a" ;"b,c"; ;`, `#a;"b,c"; ;`),
+    (` "#a" ;"b,c"; ;`, `#a;b,c; ;`),
+    (`"#a"; """b"" " ;"";5" ;"c`, `#a;"b" ;;5" ;"c`),
+    (`#a;"b,c";""`, `#a;"b,c";""`),
     ("\u{feff}\"#a\"\r\r", "#a"),
     ("\"\u{200f}#a\u{feff}\"", "\u{200f}#a"),
     (`#"a"`, `#"a"`),
@@ -175,7 +177,7 @@ test "a list may begin with a quoted number" {
 }
 
 test "quotes don't make a list of a drawing" {
-  word = each(`"1"`, `"#1"`, `"#""1"`, `""""`)
+  word = each(`"1"`, `"#1"`, `"#""1"`, `""`, `""""`)
   expect read([word + each("", ";;")]) == word
   expect read(["# a;b", word, "===", word]) == "{word} / {word}"
   expect read_sentences(word)[0].comments.is_empty()

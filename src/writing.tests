@@ -4,7 +4,7 @@ import ./reading { read_sentences }
 import ./samples { awkward_tree, list_out, random_tree, random_words }
 
 fn random_sentences(edit rng: Rng) -> List<CommentedTree> {
-  remarks: List<Text> = ["#", "# text = a\tb  ", "\u{200f}#===", "#1\tx\t0\troot"]
+  remarks: List<Text> = ["#", "# text = a\tb  ", "\u{200f}#===", "#1\tx\t0\troot", "#\t\"a\"\t\"\""]
   List.filled_by(rng.between(1, 3), _ => CommentedTree {
     comments: List.filled_by(rng.below(3), _ => remarks[rng.below(remarks.size)]),
     tree: if rng.chance(0.7) {

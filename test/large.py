@@ -59,7 +59,7 @@ for make, table_lines, disputed_arcs in [
     listed = run("conllu", "a", code=0)
     save("list", listed)
     assert run("compare", "a", "list", code=0)[-1].startswith("No disagreements")
-    save("quoted", ["\t".join(map(quote, line.split("\t"))) if line else "" for line in listed])
+    save("quoted", ["\t".join(map(quote, line.split("\t"))) for line in listed])
     assert run("conllu", "quoted", code=0) == listed
     for look in [["--width", "1"], ["--ascii"], ["--width", "9223372036854775807"]]:
         save("drawn", run("draw", "list", *look, code=0))
