@@ -779,3 +779,12 @@ test "a label or word that's left empty is refused, though it's quoted" with sce
       == trouble(`bank.conllu:2:3: no drawing could hold the word ""`)
   })
 }
+
+test "a word with a broken number doesn't vanish" with scenarios {
+  list = tabbed(["1;Go;0;root", each("#REF!", "2.0") + ";home;1;obj"])
+  with_tool(() => {
+    write_file("a.tsv", list)
+    write_file("b.tsv", list.replace("obj", "obl"))
+    expect run_command("compare a.tsv b.tsv") == trouble("a.tsv:2:1: this should be word number 2")
+  })
+}
