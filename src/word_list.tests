@@ -255,3 +255,45 @@ test "a comment whose first cell is quoted gives just what was in its cells" (se
   file = save_sheet(edit rng, [cells, ["1", "x", "0", ""]])
   expect read_sentences(file)[0].comments == [cells.join("\t")]
 }
+
+// Whether README.md calls a word's line a comment or skipped, if it has this for its number.
+fn may_be_left_out(number: Str) -> Bool {
+  if number.starts_with("#") { return number is not "#REF!" | "#VALUE!" | "#N/A" }
+  [before, after] =
+    number.replace("-", ".").split('.').map(part => part.parse_digits(10)) else return false
+  before is not none and after is some(rest) and (number.has('-') or rest > 0)
+}
+
+test "whatever its number, a word is read or refused, unless its line is a comment or skipped" (
+  seed: u32,
+) {
+  var rng = random.new(seed), number = ""
+  pieces: List<Text> = [
+    "0", "00", "1", "2", "10", "#", "#REF!", "#VALUE!", "#N/A", "#NAME?", "#ref!",
+  ]
+  joints: List<Text> = [".", ".", "-", ",", " ", ""]
+  for at in 0..rng.between(1, 3) {
+    if at > 0 { number.add(joints[rng.below(joints.size)]) }
+    number.add(pieces[rng.below(if rng.chance(0.6) { 5 } else { pieces.size })])
+  }
+
+  // Nothing comes after the word or depends on it, so nothing else shows that it's missing.
+  (position, head) = each((1, "0"), (2, "1"))
+  row: List<Text> = if rng.chance(0.5) {
+    [number, "y", head, "a"]
+  } else {
+    [number, "y", "_", "_", "_", "_", head, "a", "_", "_"]
+  }
+
+  file = "1\tx\t0\t\n" + (if position == 1 { "\n" } else { "" }) + save_sheet(edit rng, [row])
+  expect outcome(file)
+    == if may_be_left_out(number) {
+      "x"
+    } else if number.parse_digits(10) != position {
+      "{file.lines().size}: this should be word number {position}"
+    } else if position == 1 {
+      "x / y"
+    } else {
+      "x y<1:a"
+    }
+}
