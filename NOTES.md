@@ -1,7 +1,8 @@
 # Notes
 
 ## Open questions
-None.
+- What should `conllu` do with a drawing's comment such as `#N/A→a→b→c` (`→` is a tab), which a list
+  would take for a wrongly numbered word? For now it refuses the sentence, to keep rule 7.
 
 ## Rules that must always hold
 1. In an accepted sentence, every word but the root has exactly one parent, and there are no cycles.
@@ -16,7 +17,7 @@ None.
 8. A list is accepted only if each sentence is one tree. A tree gives the same table, disagreements
    and drawing whether it came from a list or a drawing.
 9. A sheet gives just the words, heads and labels that were in its cells, whether it quotes every
-   cell or only those that need it. So does a comment, if its first cell is quoted.
+   cell or only those that need it. A comment whose first cell is quoted gives just its cells too.
 10. Quotes mean nothing special in a drawing, and never cause one to be read as a list.
 11. No sentence or word of my file vanishes without a refusal, except on a line that README.md calls
     a comment or skipped.
@@ -66,6 +67,9 @@ None.
 - A file is a list if its first line that's neither blank nor a comment starts with a digit from 0
   to 9 and has a tab inside it. Tabs at the end of that line don't count, as a drawing may have them.
   The digit may also start a quoted field, with spaces on either side of the opening quote.
+- A line that starts with `#REF!`, `#VALUE!` or `#N/A` counts as a comment for that rule, and in a
+  drawing it is one. But a file with only such words, comments and blank lines is a list. Spaces
+  after the error are dropped, as in any field.
 - Invisible characters around a quoted field are dropped, as spaces are. Quotes come off only once.
 - A line whose fields are all empty or quoted spaces is blank.
 - A quoted comment's cells keep the spaces inside their quotes, and lose those around them. `" # a"`
@@ -91,4 +95,5 @@ None.
 - `conllu` quotes a word or label only if it would otherwise be read as quoted.
 - `draw` and `conllu` refuse a sentence, by its number, if it wouldn't read back. The known cases are
   a joiner after a sign that's stored as ASCII (the Kelvin sign, as `K`), and for `conllu`, a drawn
-  word in which a prefix such as `ൎ` has taken in the space after it.
+  word in which a prefix such as `ൎ` has taken in the space after it, and the comment in the open
+  question.

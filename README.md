@@ -83,8 +83,12 @@ and has a tab inside it, so leave out any row of headings.
   label) or CoNLL-U's ten, of which only the 1st, 2nd, 7th and 8th are used.
 - **Each sentence's words are numbered** 1, 2, 3 and so on. The head 0 marks the root, whose label
   is ignored.
-- **Blank lines end a sentence,** even if they have tabs. A line that starts with `#` is a comment.
-  Lines numbered like `1-2` or `1.1` are skipped.
+- **Blank lines end a sentence,** even if they have tabs.
+- **Lines numbered like `1-2`, `2.1` or `2.10` are skipped.** A number with only zeros after its
+  point, such as `2.0`, is refused as a wrong number.
+- **A spreadsheet's `#REF!`, `#VALUE!` or `#N/A` is a wrong number too,** if it's the whole first
+  field, quoted or not, of a line of four or ten. **Any other row that starts with `#` is a
+  comment,** even one with `#NAME?` or `#7` and then a word.
 - **Lines end with LF or CR LF.** A word's line that follows a lone CR or another line break is
   refused, even inside a skipped line or an unused field.
 - **Spaces around a field are dropped,** and each space inside a word becomes `_`. Words and labels
@@ -168,7 +172,9 @@ Only tested:
   command answers the same for a list as for a drawing of the same trees.
 - That random sheets give the words, heads, labels and comments in their cells, whether they quote
   every cell or only some, and that a drawing keeps its quotes.
-- Which sentence a comment goes with, and that it's kept as written.
+- That no word is lost to a broken number, or to a line break other than LF.
+- Which sentence a comment goes with, that it's kept as written, and that it's refused at a control
+  character.
 - That `draw` and `conllu` don't refuse a sentence for failing to read back, even with words such as
   `#tag` and `===` and labels such as `obj??`. [NOTES.md](NOTES.md) has the known exceptions.
 - That a damaged drawing is refused at the line and column of its fault, without a crash. An

@@ -95,7 +95,7 @@ fn convert(file: cli.FileOrDash, format: Format) {
   file_sentences = read_file(file)
   text = write(file_sentences, format) catch change {
     fail Trouble {
-      message: "{file.text()}: sentence {change.sentence + 1} has a word or label "
+      message: "{file.text()}: sentence {change.sentence + 1} has a word, label or comment "
         + "that wouldn't read back the same",
     }
   }

@@ -518,7 +518,7 @@ test "what wouldn't read back the same isn't printed" with scenarios {
     each(("conllu", "കൎ x"), ("conllu", "\u{212a}\u{200d}"), ("draw", "\u{212a}\u{200d}"))
   with_tool(() => {
     expect run_command("{command} -", input: "fine\n===\n{word}\n")
-      == trouble("-: sentence 2 has a word or label that wouldn't read back the same")
+      == trouble("-: sentence 2 has a word, label or comment that wouldn't read back the same")
   })
 }
 
@@ -786,5 +786,14 @@ test "a word with a broken number doesn't vanish" with scenarios {
     write_file("a.tsv", list)
     write_file("b.tsv", list.replace("obj", "obl"))
     expect run_command("compare a.tsv b.tsv") == trouble("a.tsv:2:1: this should be word number 2")
+  })
+}
+
+test "conllu won't print a drawing's comment that a list would take for a word" with scenarios {
+  input = "#N/A\ta\tb\tc\nGo\n"
+  with_tool(() => {
+    expect run_command("draw -", input: input) == CommandResult { stdout: input }
+    expect run_command("conllu -", input: input)
+      == trouble("-: sentence 1 has a word, label or comment that wouldn't read back the same")
   })
 }

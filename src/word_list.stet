@@ -14,9 +14,10 @@ pub fn is_word_list(lines: [Str]) -> Bool {
     any line in lines { line.trim_end().has('\t') }
   }
 
-  first = lines.first_where(line => not is_empty_line(line) and list_comment(line) is none)
-    else return false
-  (field, _) = first.cut('\t')
+  // A drawing's comment may start with #REF! too, so such lines count only if there are no others.
+  first = lines.first_where(line => not is_empty_line(line) and not starts_as_comment(line))
+    else return lines.any(line => has_error_for_number(line) and line.trim_end().has('\t'))
+  field = first_field(first)
   start: Text = if quoted_text(field) is some(text) { without_padding(text) } else { field }
   start.chars.first_where(c => not unicode.is_default_ignorable(c)) is some('0'..='9')
     and first.trim_end().has('\t')
@@ -24,11 +25,19 @@ pub fn is_word_list(lines: [Str]) -> Bool {
 
 // Returns none if `line` isn't a comment. Its fields lose their quotes only if the first has some.
 pub fn list_comment(line: Str) -> Text? {
-  (field, _) = line.cut('\t')
-  if not is_comment(without_outer_quotes(field)) { return none }
-  if quoted_text(field) is none { return comment_text(line) }
-  comment_text(line.split('\t').map(each => quoted_text(each) else each).join("\t"))
+  if not starts_as_comment(line) or has_error_for_number(line) { return none }
+  if quoted_text(first_field(line)) is none { return comment_text(line) }
+  comment_text(line.split('\t').map(field => quoted_text(field) else field).join("\t"))
 }
+
+fn starts_as_comment(line: Str) -> Bool { is_comment(without_outer_quotes(first_field(line))) }
+
+// A spreadsheet saves one of these where the formula for a word's number has failed.
+fn has_error_for_number(line: Str) -> Bool {
+  bare(first_field(line)) is "#REF!" | "#VALUE!" | "#N/A" and line.split('\t').count() is 4 | 10
+}
+
+fn first_field(line: Str) -> Str { line.cut('\t').0 }
 
 // A spreadsheet saves an empty row as a line of tabs, and may quote its empty or blank cells.
 pub fn is_empty_line(line: Str) -> Bool {
@@ -113,11 +122,13 @@ type Entry { word: Text, head: Head, label: Text, head_place: Place }
 
 const word_field = 1
 
-// CoNLL-U numbers a contraction like 1-2, and a word that's only understood like 1.1.
+// CoNLL-U numbers a contraction like 1-2, and a word that's only understood like 1.1. It never
+// writes 2.0, which is how a spreadsheet may save the number 2.
 fn Line.is_skipped(self) -> Bool {
   number = @bare(0)
   (before, after) = if number.has('-') { number.cut('-') } else { number.cut('.') }
-  is_number(before) and after is some(rest) and is_number(rest)
+  rest = after else return false
+  is_number(before) and is_number(rest) and (number.has('-') or rest.bytes.any(b => b != '0'))
 }
 
 fn is_number(text: Str) -> Bool { not text.is_empty() and text.bytes.all(b => b.is_digit()) }

@@ -297,3 +297,22 @@ test "whatever its number, a word is read or refused, unless its line is a comme
       "x y<1:a"
     }
 }
+
+test "a spreadsheet's error is a wrong number on any line, even if every word has one" {
+  error = each("#REF!", `"#VALUE!"`, "\u{feff}#N/A ", "1.00")
+  line = error + each(";x;0;", ";x;_;_;_;_;0;root;_;_")
+  expect read(["# a", line, each("", "2;y;1;a", line, "\n1;z;0;")])
+    == "2:1: this should be word number 1"
+}
+
+test "any other row that starts with # is a comment, and 2.1 and 2.10 are still skipped" {
+  comment = each("#REF!", "#REF!;y;1", "#N/A;y;1;a;", "#REF! a;y;1;a", "#DIV/0!;y;1;a", "#2;y;1;a")
+  file = "1;x;0;\n{comment}\n2.1;y;1;a\n2.10;y;1;a\n2.01;y;1;a".replace(";", "\t")
+  expect outcome(file) == "x"
+  expect read_sentences(file)[0].comments == [comment.replace(";", "\t")]
+}
+
+test "a spreadsheet's error doesn't make a list of a drawing" {
+  expect read_sentences("#REF!\ty\t1\ta\nx")[0].comments == ["#REF!\ty\t1\ta"]
+  expect read([`"#REF!";;;`]) == `"#REF!"`
+}

@@ -8,7 +8,8 @@ pub type Format = drawings(style: Style, width: Int) | conllu
 // `sentence` is a position in the file.
 pub data WouldChange { sentence: Size }
 
-// A drawing can give a few odd words that can't be written again, such as one with a space in it.
+// A drawing can give a few odd words that can't be written again, such as one with a space in it,
+// and comments that a list would take for a wrongly numbered word.
 pub fn write(sentences: [CommentedTree], format: Format) -> Text {
   require not sentences.is_empty()
   claim if succeeds { read_sentences(result) returns again and again == sentences }
