@@ -797,3 +797,18 @@ test "conllu won't print a drawing's comment that a list would take for a word" 
       == trouble("-: sentence 1 has a word, label or comment that wouldn't read back the same")
   })
 }
+
+test "a dotted bar, or an arrow on a bar, isn't read as part of its label" with scenarios {
+  (drawing, column, text) = each(
+    ("+. . obj . .+\n|           v\nGo        home\n", 2, ". . obj . ."),
+    ("+--obj->+\n|       v\nGo     home\n", 4, "obj->"),
+    ("+---->+\n|     v\nGo   home\n", 6, ">"),
+  )
+  with_tool(() => {
+    write_file("a.txt", drawing)
+    write_file("b.txt", "+--obj--+\n|       v\nGo     home\n")
+    expect run_command("compare a.txt b.txt") == trouble(
+      "a.txt:1:{column}: \"{text}\" starts or ends with a symbol that could be part of its bar"
+    )
+  })
+}
