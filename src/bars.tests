@@ -104,3 +104,47 @@ test "one stroke at either end of a label is refused, but other symbols can be p
   expect bars_in(["+adj.++-N''-++=DAT++acc++-x‐y-+"])
     == "0 adj. 5, 6 N'' 12, 13 =DAT 18, 19 acc 23, 24 x‐y 30"
 }
+
+// Returns the label on a bar, which is "" if it has none, or none if the bar is refused.
+fn label_on(inside: Str) -> Text? {
+  row = Row(1, "┌{inside}┐") catch _ { return none }
+  (read_label(row, 1, row.cells.size - 1) catch _ { return none }) else ""
+}
+
+test "whatever symbols a bar is dotted or tipped with, they never join its label" {
+  // Each s stands for the symbol.
+  bar = each("s s obj s s", "-s-s-obj-s-s-", "-obj-s", "s-obj-", "- obj s. -", "-<s obj-", "s s s")
+  for code in 0x21..0x1_0000 {
+    c = Char.of(u32(code)) else continue
+    if not unicode.is_punctuation_or_symbol(c) { continue }
+
+    label = label_on(bar.replace("s", "{c}")) else continue
+    expect label == if bar.contains("obj") { "obj" } else { "" }
+  }
+}
+
+// README.md's rule, for text whose spaces and hyphens are all single and inside it.
+fn is_label(text: Str) -> Bool {
+  if text is "<" | ">" { return false }
+  for at, c in text.bytes {
+    is_cut = c is ' ' | '-'
+    if is_cut and not (text[..at].has('a') and text[at..].has('a')) { return false }
+  }
+
+  true
+}
+
+test "a short label is whole or refused, by one rule for drawings and lists" {
+  pieces = ["a", ".", "<", ">", "a.", "??", "=a="]
+  joint = each(" ", "-", "")
+  for first in pieces {
+    for middle in ["", joint, "{joint}a{joint}", "-. ", " a-"] {
+      for last in pieces {
+        text = if middle == "" and last == first { copy first } else { "{first}{middle}{last}" }
+        expected: Text? = if is_label(text) { text } else { none }
+        expect label_on("-{text}-") == expected and label_on("─ {text} ─") == expected
+        expect as_label(text) == expected
+      }
+    }
+  }
+}

@@ -116,8 +116,15 @@ fn labels_of(above: [Cells], row: Cells, left: Tip, right: Tip) -> List<Text> {
 
   labels = inside.split('\n').filter(part => part != "")
   insist(labels.size <= 1 and not labels.has(" ") and not inside.contains("  "))
+  for label in labels {
+    parts = label.trim().replace("-", " ").words().map(part => copy part)
+    insist(parts.size == 1 or not (is_symbols(parts[0]) or is_symbols(parts[parts.size - 1])))
+  }
+
   labels.map(label => copy label.trim())
 }
+
+fn is_symbols(text: Str) -> Bool { text.chars.all(c => c is '#' | ':' | '▼') }
 
 fn word_under(feet: Cells, words: Cells, column: Int) -> Int {
   spans = runs(words)
