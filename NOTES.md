@@ -30,6 +30,8 @@
 - A label can't start or end with what looks like more of its bar: any other dash or box character,
   or a symbol that's repeated up to the bar's end. So `+==obj==+` is refused, but not `+-obj??-+`.
   One symbol isn't a line, so `+=obj=+` has the label `=obj=`, as `=DAT` and `adj.` are real labels.
+- Only `-` counts as a hyphen that cuts symbols off a label, and the letter `ー` isn't a symbol there.
+  Such a label is refused at its first character in a drawing, and at its field in a list.
 - A label that's repeated on several parts of one arc has to be the same on each.
 - A tag can be used again once its arc has been picked up, even on the same line.
 - Rounded corners, en and em dashes, and `V ▾ ↓` are read too. Branches such as `┬` are refused.

@@ -61,6 +61,11 @@ Use UTF-8, a fixed-width font and no tabs. Wide characters such as 猫 take two 
 
 - **An arc** is a level bar with one label in it, and a stem straight down from each corner. Draw it
   with `+ - |` or `┌ ─ ┐ │`. Each arc has its own two stems.
+- **A label can't start or end with loose symbols,** since they could be a dotted bar or an arrow on
+  it. No space or hyphen may cut off a first or last part that's only punctuation or symbols, and a
+  lone `<` or `>` is no label. So `. . obj . .`, `obj->` and `obj ?` are refused, in a list too.
+  `obj??`, `??`, `=obj=`, `adj.`, `@SUBJ>` and `obl, arg` are labels. Symbols that touch the letters
+  are still part of the label, so `+-==obj==-+` has the label `==obj==`, and disagrees with `obj`.
 - **The stems end in the row above the words,** with `v` or `▼` on the dependent and `|` on the
   head. If a word is too short for its stems, put them side by side, with at least one over the word.
 - **Where a stem crosses a bar,** draw `|`, `+` or `┼`, or let it pass behind. Neither ever turns.
@@ -179,6 +184,7 @@ Only tested:
   `#tag` and `===` and labels such as `obj??`. [NOTES.md](NOTES.md) has the known exceptions.
 - That a damaged drawing is refused at the line and column of its fault, without a crash. An
   independent slow reader says which ones still show a tree, and those have to give that tree.
+- That a dotted bar or an arrow is refused, whatever its symbol, and that other labels aren't.
 - The rule for words that were divided differently, against a slow model, and that one text is
   compared wherever its spaces are, even among blanks.
 - That the redrawing has just the disputed arcs, and can be traced back to them.

@@ -241,6 +241,10 @@ fn read_label(row: Row, start: Size, end: Size) -> Text? {
         fail row.refusal(from, :line_in_label(text))
       }
 
+      if has_loose_symbol(text) {
+        fail row.refusal(if row.cell(from) == " " { from + 1 } else { from }, :loose_symbol(text))
+      }
+
       label = text
     }
 
@@ -274,6 +278,19 @@ fn starts_as_line(label: [Str], touches_end: Bool) -> Bool {
   // Japanese keyboards give ー for the hyphen key, but it's a letter too.
   is_symbol = unicode.is_punctuation_or_symbol(first) or first == 'ー'
   is_stroke(first) or (touches_end and is_symbol and label.get(1) == label[0])
+}
+
+// Symbols that a space or a hyphen cuts off from the rest may be a dotted bar, or an arrow on one.
+fn has_loose_symbol(label: Str) -> Bool {
+  (first, rest) = unicode.split_prefix_where(label, c => c is not ' ' | '-')
+  (_, last) = unicode.split_suffix_where(rest, c => c is not ' ' | '-')
+  if rest.is_empty() { label is "<" | ">" } else { is_symbols(first) or is_symbols(last) }
+}
+
+// A symbol may carry an accent or a variation selector.
+fn is_symbols(text: Str) -> Bool {
+  not text.is_empty()
+    and unicode.graphemes(text).all(each => unicode.is_punctuation_or_symbol(each.char_list()[0]))
 }
 
 fn is_off_the_line(row: Row, column: Size) -> Bool {

@@ -1,4 +1,5 @@
 import unicode
+import ./refusal { Refusal }
 
 // Describes the bars in `rows`, or else where and why they're refused.
 fn bars_in(rows: [Str]) -> Text {
@@ -147,4 +148,23 @@ test "a short label is whole or refused, by one rule for drawings and lists" {
       }
     }
   }
+}
+
+test "a loose symbol is refused where its label starts" {
+  text = each("<-obj", ".-.-obj-.-.", "obj ?", "<", ">", "obj-➡\u{fe0f}", "? ?", `" "`)
+  expect Canopy().add_row(Row(1, "+--{text}--+"), []) fails Refusal {
+    place: Place { column: 4, .. },
+    fault: :loose_symbol(_),
+  }
+
+  expect Canopy().add_row(Row(1, "+- {text} -+"), []) fails Refusal {
+    place: Place { column: 4, .. },
+    fault: :loose_symbol(_),
+  }
+}
+
+test "symbols that touch a label's letters, or are all of it, are part of it" {
+  text =
+    each("obj??", "??", "=obj=", "==obj==", "adj.", "@SUBJ>", "obl, arg", "a / b", "arg-1", ">>")
+  expect label_on("-{text}-") == text and as_label(text) == text
 }

@@ -39,6 +39,7 @@ fn points_at_fault(lines: [Str], refusal: Refusal) -> Bool {
     :open_bar | :no_arrow | :two_arrows | :no_label => here is "+" | "┌" | "╭" | "["
     :two_labels(_, second) => here == "[" or onward.trim_start().starts_with(second)
     :line_in_label(text) => onward.trim_start().starts_with(text)
+    :loose_symbol(text) => onward.starts_with(text)
     :gap_in_bar => here == " " or onward.cut(' ').1?.starts_with(" ") == true
     :junction => here is "+" | "┌" | "╭" | "┐" | "╮" | "┬"
     :loose_stem => here is "|" | "│" | "┼" | "v" | "▼"

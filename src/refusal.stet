@@ -17,6 +17,7 @@ pub type Fault =
   | broken_stem
   | two_labels(Text, Text)
   | line_in_label(Text)
+  | loose_symbol(Text)
   | bad_tag
   | tag_in_use(Text)
   | tag_never_left(Text)
@@ -52,6 +53,7 @@ pub fn Fault.message(self) -> Text {
     :broken_stem => "the stem above doesn't go on here: it has to run straight down to its word"
     :two_labels(first, second) => "this arc has two labels, \"{first}\" and \"{second}\""
     :line_in_label(text) => "\"{text}\" isn't just a label: draw its bar with - or ─"
+    :loose_symbol(text) => "\"{text}\" starts or ends with a symbol that could be part of its bar"
     :bad_tag => "a tag is a number or a word in brackets, such as [1]"
     :tag_in_use(name) => "another unfinished arc already has the tag [{name}]"
     :tag_never_left(name) => "no unfinished arc on an earlier line has the tag [{name}]"

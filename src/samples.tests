@@ -75,7 +75,8 @@ pub fn awkward_tree(edit rng: Rng) -> Tree {
     "a",
     "主語",
     `"q"`,
-    `" "`,
+    `""`,
+    `"a b"`,
   ]
   words = awkward_words(edit rng)
   labeled_tree(edit rng, words, awkward)

@@ -85,6 +85,9 @@ test "a label that no drawing could hold is refused" {
     "a–b",
     "a┬b",
     "━a",
+    "<-obj",
+    "obj ?",
+    ">",
     "\u{301}a",
     "a\u{1b}",
   )
