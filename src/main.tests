@@ -812,3 +812,16 @@ test "a dotted bar, or an arrow on a bar, isn't read as part of its label" with 
     )
   })
 }
+
+test "a Mongolian vowel separator and an Arabic suffix's joiner are kept" with scenarios {
+  (black, horse) = ("\u{182c}\u{1820}\u{1837}\u{180e}\u{1820}", "\u{182e}\u{1823}\u{1837}\u{1822}")
+  (book, suffix) = ("\u{643}\u{62a}\u{627}\u{628}\u{200d}", "\u{200d}\u{647}\u{627}")
+  input =
+    tabbed(["1;{black};2;amod", "2;{horse};0;root", "", "1;{book};0;root", "2;{suffix};1;nmod"])
+  stdout =
+    " +-amod-+\n v      |\n{black}   {horse}\n===\n" + " +-nmod-+\n |      v\n{book}    {suffix}\n"
+  with_tool(() => {
+    expect run_command("draw - --ascii", input: input) == CommandResult { stdout }
+    expect run_command("draw - --ascii", input: stdout) == CommandResult { stdout }
+  })
+}
