@@ -118,12 +118,21 @@ pub fn scribble(edit rng: Rng, tree: Tree, marks_root: Bool = false) -> Text {
 type Sheet { rows: List<List<Text>> }
 
 fn Sheet.write(edit self, row: Int, column: Int, text: Str) {
-  var at = column
+  var at = column, invisible = ""
   for grapheme in unicode.graphemes(text) {
     width = unicode.display_width(grapheme)
+    if width == 0 {
+      invisible.add(grapheme)
+      continue
+    }
+
     @rows[row].grow_to(at + width, " ")
     for offset in 0..width {
-      @rows[row][at + offset] = if offset == 0 { grapheme } else { "" }
+      @rows[row][at + offset] = if offset == 0 {
+        replace(edit invisible, "") + grapheme
+      } else {
+        ""
+      }
     }
 
     at += width

@@ -1,0 +1,108 @@
+// Which invisible characters a word keeps. The rule here follows README.md, a character at a time.
+import random { Rng }
+import unicode
+import ./comparison { compare }
+import ./disagreements { cut_into_pieces }
+import ./reading { read_sentences }
+import ./samples { list_out, random_tree, save_sheet, scribble }
+import ./tree { Tree }
+import ./word_table { word_table }
+import ./writing { Format, write }
+
+const separator = '\u{180e}'
+const joiner = '\u{200d}'
+const letters = "\u{1820}\u{1837}\u{647}é猫".char_list()
+const others = "a1。".char_list()
+const invisibles: List<Char> = [separator, separator, joiner, joiner, '\u{200b}', '\u{200f}']
+
+// Each visible character may have an invisible one on either side of it.
+fn random_word(edit rng: Rng) -> Text {
+  var word = ""
+  for at in 0..=rng.between(1, 4) {
+    choices = if rng.chance(0.7) { letters[..] } else { others[..] }
+    if at > 0 { word.push_char(choices[rng.below(choices.size)]) }
+    if rng.chance(0.6) { word.push_char(invisibles[rng.below(invisibles.size)]) }
+  }
+
+  word
+}
+
+fn is_letter(c: Char?) -> Bool { c is some(known) and letters.has(known) }
+
+fn as_kept(word: Str) -> Text {
+  chars = word.char_list()
+  var kept = ""
+  for at, c in chars {
+    (before, after) = (chars.get(at - 1), chars.get(at + 1))
+    is_kept = match c {
+      '\u{180e}' => is_letter(before) and is_letter(after)
+      '\u{200d}' => if before is some(seen) { Int(seen) > 0x7f } else { is_letter(after) }
+      else => not invisibles.has(c)
+    }
+
+    if is_kept { kept.push_char(c) }
+  }
+
+  kept
+}
+
+// The same seed gives the same arcs and the same drawing, whatever is invisible in the words.
+fn tree_from(seed: u32, words: [Text]) -> Tree {
+  var rng = random.new(seed)
+  random_tree(edit rng, words)
+}
+
+fn visible(text: Str) -> Text { unicode.split_where(text, c => invisibles.has(c)).join("") }
+
+test "a word keeps just the invisible characters that spell it, in every format" (seed: u32) {
+  var rng = random.new(seed)
+  typed = List.filled_by(rng.between(1, 5), _ => random_word(edit rng))
+  kept = typed.map(word => as_kept(word))
+  list = list_out(edit rng, tree_from(seed, typed))
+  sheet = save_sheet(edit rng, list.lines().map(line => line.split('\t').map(cell => "{cell}")))
+  for file in [list, sheet, scribble(edit rng, tree_from(seed, kept))] {
+    sentences = read_sentences(file)
+    expect sentences[0].tree == tree_from(seed, kept)
+    for printed in [word_table(sentences[0].tree), write(sentences, :conllu)] {
+      expect kept.all(word => printed.words().has(word))
+    }
+  }
+
+  // They take no column, and aren't letters.
+  format = Format.drawings(:box, rng.between(1, 60))
+  plain = read_sentences(visible(list))
+  expect visible(write(read_sentences(list), format)) == write(plain, format)
+  expect compare(read_sentences(list)[0].tree, plain[0].tree).is_agreed()
+}
+
+test "a drawn word keeps the same ones as a listed word" (seed: u32) {
+  var rng = random.new(seed)
+  (first, second) = (random_word(edit rng), random_word(edit rng))
+  gap = " ".repeat(10 - unicode.display_width(first))
+  tree = read_sentences("+----a----+\n|         v\n{first}{gap}{second}")[0].tree
+  expect tree.words == [as_kept(first), as_kept(second)]
+}
+
+// Divides `letters` into words that each start with a joiner, and have a separator between letters.
+fn spelled_out(edit rng: Rng) -> List<Text> {
+  var words = List<Text>()
+  for c in letters {
+    if words.is_empty() or rng.chance(0.4) {
+      words.push("{joiner}{c}")
+    } else {
+      words[words.size - 1].add("{separator}{c}")
+    }
+  }
+
+  words
+}
+
+test "a redrawing keeps them, wherever it cuts the words" (seed: u32) {
+  var rng = random.new(seed)
+  first = tree_from(seed, spelled_out(edit rng))
+  second = tree_from(seed, spelled_out(edit rng))
+  for piece in cut_into_pieces(compare(first, second)) {
+    spelling = visible(piece.text).char_list().map(c => "{c}").join("{separator}")
+    expect piece.text == "{joiner}{spelling}"
+  }
+}
