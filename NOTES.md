@@ -38,7 +38,12 @@
 - A stem over a space belongs to a word only if the stems that it touches stand on just that word.
 - Case matters in words and labels. How an accent was typed doesn't.
 - A joiner makes two labels differ where it follows a letter that isn't ASCII, since it changes how
-  a script such as Persian looks. Elsewhere it's dropped.
+  a script such as Persian looks. Elsewhere it's dropped, even at a label's start. A label keeps
+  U+180E where a word would, so that makes two labels differ too.
+- Beside U+180E or a word's first joiner, a letter counts with its accents and variation selectors,
+  and as it's stored: `é` isn't ASCII however it was typed, and the Kelvin sign is.
+- A piece of a redrawing that's neither person's whole word has only its letters, and the first
+  joiner and any U+180E of the word that starts there.
 - Invisible characters take no column, don't divide words and aren't letters in a comparison.
   They don't change a bar, a stem, an arrowhead, a comment or a divider. A soft hyphen does take a
   column, as in a terminal. Control characters are refused.

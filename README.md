@@ -123,6 +123,18 @@ the next one, or else with the last.
 A comment, in a list or a drawing, is refused at any control character, U+2028 or U+2029 in it. It
 may have tabs, and CRs at the very end of its line.
 
+## Invisible characters
+In a list or a drawing, a word keeps these, which take no column and aren't letters in a comparison:
+- The Mongolian vowel separator (U+180E), between two letters that aren't ASCII.
+- A joiner (U+200D) that starts the word, right before a letter that isn't ASCII.
+- Joiners (U+200C, U+200D and U+034F), variation selectors, emoji tags and Khmer's inherent vowels,
+  where they follow a character that's neither ASCII nor one that arcs are drawn with, come between
+  a letter and its accent, or are part of an emoji.
+
+**A word loses those anywhere else.** It also loses every zero-width space (U+200B), word joiner
+(U+2060), byte-order mark (U+FEFF), mark of the text's direction (such as U+200E and U+200F), and
+any other invisible character that takes no column. A soft hyphen takes one, and is kept.
+
 ## What counts as a disagreement
 Both files need the same sentences in the same order, with the same letters apart from spaces and
 underscores. A blank such as `__` counts as letters, if either person wrote it as a word by itself.
@@ -184,6 +196,7 @@ Only tested:
   `#tag` and `===` and labels such as `obj??`. [NOTES.md](NOTES.md) has the known exceptions.
 - That a damaged drawing is refused at the line and column of its fault, without a crash. An
   independent slow reader says which ones still show a tree, and those have to give that tree.
+- Which invisible characters a word keeps.
 - That a dotted bar or an arrow is refused, whatever its symbol, and that other labels aren't.
 - The rule for words that were divided differently, against a slow model, and that one text is
   compared wherever its spaces are, even among blanks.

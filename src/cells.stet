@@ -6,11 +6,23 @@ import ./refusal { Fault, Place, Refusal }
 
 // Each cell is a character as a person sees it. Every kind of space is " ", and the second column
 // of a wide character is "".
-pub data Row { line: Int, cells: List<Str> }
+pub data Row {
+  line: Int,
+  cells: List<Str> = [],
+
+  // The columns where a word starts with a joiner. That's no part of a label, so no cell has it.
+  first_joiners: Set<Size> = Set(),
+}
+
+// These take no column, but change the shape of the letter after them.
+pub const joiner = "\u{200d}"
+pub const vowel_separator = "\u{180e}"
 
 pub fn Row.new(line: Int, text: Str) -> Row {
-  var row = Row { line, cells: [] }
+  var row = Row { line }, end: Size = 0, last: Str = "", second_last: Str = ""
   for grapheme in unicode.graphemes(text.trim_end()) {
+    end += grapheme.size
+
     // An accent after a space is part of the space's grapheme, but it has no letter to sit on.
     (spaces, visible) = unicode.split_prefix_where(grapheme, c => is_blank(c))
     row.cells.grow_by(unicode.display_width(spaces), " ")
@@ -22,12 +34,32 @@ pub fn Row.new(line: Int, text: Str) -> Row {
     }
 
     if width > 0 {
-      row.cells.push(if width == 1 { without_invisible_end(visible) } else { visible })
+      column = row.cells.size
+      before = if spaces.is_empty() { last } else { spaces }
+      if before.ends_with(joiner) and row.cell(column - 1) == " " and is_non_ascii_letter(visible) {
+        row.first_joiners.add(column)
+      }
+
+      is_separated = before == vowel_separator
+        and is_non_ascii_letter(second_last)
+        and is_non_ascii_letter(visible)
+      cell = if is_separated { text[end - visible.size - before.size..end] } else { visible }
+      row.cells.push(if width == 1 { without_invisible_end(cell) } else { cell })
       row.cells.grow_by(width - 1, "")
     }
+
+    second_last = last
+    last = grapheme
   }
 
   row
+}
+
+// A letter may carry accents or a variation selector. It's judged as it will be stored, so that é
+// counts however it was typed, and what's printed keeps the same characters when it's read again.
+fn is_non_ascii_letter(grapheme: Str) -> Bool {
+  unicode.nfc(grapheme).chars
+    .any(c => c.utf8_size() > 1 and unicode.is_letter(c) and not unicode.is_default_ignorable(c))
 }
 
 // A joiner or a variation selector clings to the character before it. Some scripts need those, but
@@ -54,6 +86,10 @@ pub fn Row.word_end(self, start: Size) -> Size {
 
 // Text is kept in NFC, so that it doesn't matter how an accent was typed.
 pub fn Row.text(self, start: Int, end: Int) -> Text { unicode.nfc(@cells[start..end].join("")) }
+
+pub fn Row.word(self, start: Size, end: Size) -> Text {
+  if @first_joiners.has(start) { joiner + @text(start, end) } else { @text(start, end) }
+}
 
 pub fn Row.place(self, column: Int) -> Place { Place { line: @line, column: column + 1 } }
 

@@ -106,3 +106,29 @@ test "a redrawing keeps them, wherever it cuts the words" (seed: u32) {
     expect piece.text == "{joiner}{spelling}"
   }
 }
+
+fn word_of(text: Str) -> Text { read_sentences(text)[0].tree.words[0] }
+
+test "a letter counts with its accents, however they were typed" {
+  expect word_of("e\u{301}\u{180e}e\u{301}") == "é\u{180e}é"
+  expect word_of("\u{200d}e\u{301}") == "\u{200d}é"
+  expect word_of("\u{1828}\u{180b}\u{180e}\u{1820}") == "\u{1828}\u{180b}\u{180e}\u{1820}"
+
+  // The Kelvin sign is stored as K, which wouldn't keep them when it was read again.
+  expect word_of("\u{200d}\u{212a}\u{180e}é") == "Ké"
+}
+
+test "a joiner starts a word after other invisible characters, but has to touch its letter" {
+  expect word_of(each("\u{200f}", "\u{200d}", " \u{feff}") + "\u{200d}\u{647}") == "\u{200d}\u{647}"
+  expect word_of("\u{200d}" + each("\u{200f}", " ") + "\u{647}") == "\u{647}"
+}
+
+test "a label keeps a vowel separator, but not a joiner that it starts with" {
+  label = "\u{200d}\u{1837}\u{180e}\u{1820}"
+  file = each(
+    "+-{label}-+\n|    v\nx    y",
+    "+ {label} +\n|    v\nx    y",
+    "1\tx\t0\t\n2\ty\t1\t{label}",
+  )
+  expect read_sentences(file)[0].tree.parents[1]?.label == "\u{1837}\u{180e}\u{1820}"
+}

@@ -35,6 +35,8 @@ pub fn awkward_words(edit rng: Rng) -> List<Text> {
     "ाक",
     "കൎ",
     "🏻",
+    "\u{200d}\u{647}",
+    "\u{1837}\u{180e}\u{1820}",
     `"`,
     `""`,
     `","`,

@@ -200,7 +200,7 @@ fn Line.refusal(self, field: Size, take fault: Fault) -> Refusal {
 fn as_word(text: Str) -> Text? {
   joined = unicode.split_where(text, c => is_blank(c)).join("_")
   row = Row(1, joined) catch _ { return none }
-  if row.cells.is_empty() { none } else { row.text(0, row.cells.size) }
+  if row.cells.is_empty() { none } else { row.word(0, row.cells.size) }
 }
 
 fn tree_of(entries: [Entry]) -> Tree {

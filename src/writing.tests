@@ -45,7 +45,7 @@ test "the check notices another word, head, label, comment or count of sentences
 }
 
 const noise =
-  " \t\n\r#=-.|+[0129_?\"猫\u{301}\u{200b}\u{200d}\u{feff}\u{ad}\u{3000}ाൎ🏻".char_list()
+  " \t\n\r#=-.|+[0129_?\"猫\u{301}\u{200b}\u{200d}\u{180e}\u{feff}\u{ad}\u{3000}ाൎ🏻".char_list()
 
 test "a damaged list is refused at a field, or can be written in both formats" (
   seed: u32,
