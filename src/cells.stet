@@ -19,9 +19,17 @@ pub const joiner = "\u{200d}"
 pub const vowel_separator = "\u{180e}"
 
 pub fn Row.new(line: Int, text: Str) -> Row {
-  var row = Row { line }, end: Size = 0, last: Str = "", second_last: Str = ""
+  var row = Row { line }, end: Size = 0, last_two: (Str, Str) = ("", "")
   for grapheme in unicode.graphemes(text.trim_end()) {
+    (second_last, last) = last_two
+    last_two = (last, grapheme)
     end += grapheme.size
+
+    // Most of a file is plain ASCII, which needs none of the slow tests below.
+    if grapheme.size == 1 and grapheme[0] is ' '..='~' {
+      row.cells.push(grapheme)
+      continue
+    }
 
     // An accent after a space is part of the space's grapheme, but it has no letter to sit on.
     (spaces, visible) = unicode.split_prefix_where(grapheme, c => is_blank(c))
@@ -47,9 +55,6 @@ pub fn Row.new(line: Int, text: Str) -> Row {
       row.cells.push(if width == 1 { without_invisible_end(cell) } else { cell })
       row.cells.grow_by(width - 1, "")
     }
-
-    second_last = last
-    last = grapheme
   }
 
   row
