@@ -5,13 +5,14 @@ import subprocess
 
 
 def run(*arguments, code):
-    done = subprocess.run([os.environ["PROGRAM"], *arguments], capture_output=True, text=True)
+    command = [os.environ["PROGRAM"], *arguments]
+    done = subprocess.run(command, capture_output=True, encoding="utf-8")
     assert done.returncode == code, (arguments, done.returncode, done.stderr)
     return done.stdout.splitlines()
 
 
 def save(name, lines):
-    with open(name, "w") as file:
+    with open(name, "w", encoding="utf-8") as file:
         file.write("\n".join(lines))
 
 
@@ -73,3 +74,10 @@ assert run("draw", "ring", code=2) == []
 line = "\t".join(["1", quote('"' * 1_000_000), "_", "_", "_", "_", "0", "root", "_", "_"])
 save("marks", [line])
 assert run("conllu", "marks", code=0) == [line, ""]
+
+# A comment of a million quoted cells loses its quotes, and a long word keeps what's invisible in it.
+word = "\u200d" + "\u1837\u180e" * 500_000 + "\u1820"
+line = "\t".join(["1", word, "_", "_", "_", "_", "0", "root", "_", "_"])
+save("sheet", ['"#"' + '\t"a"' * 1_000_000, line] + ['""\t""\t""\t""'] * 1_000_000)
+assert run("conllu", "sheet", code=0) == ["#" + "\ta" * 1_000_000, line, ""]
+assert run("draw", "sheet", code=0)[-1] == word
