@@ -3,6 +3,9 @@
 ## Open questions
 - What should `conllu` do with a drawing's comment such as `#N/A→a→b→c` (`→` is a tab), which a list
   would take for a wrongly numbered word? For now it refuses the sentence, to keep rule 7.
+- Should rule 9 cover how a list is told from a drawing? For now a file whose first number has a
+  space before it (` 1`), or nothing but empty cells after it, is a list only if those are quoted.
+  Otherwise it's read as a drawing, and refused at its first inner tab.
 
 ## Rules that must always hold
 1. In an accepted sentence, every word but the root has exactly one parent, and there are no cycles.
@@ -100,7 +103,7 @@
 - A CR isn't at a comment's very end if a closing quote or a byte-order mark follows it. A tab in a
   comment is one column. A sentence's comments are checked before the rest of it.
 - `conllu` quotes a word or label only if it would otherwise be read as quoted.
-- `draw` and `conllu` refuse a sentence, by its number, if it wouldn't read back. The known cases are
-  a joiner after a sign that's stored as ASCII (the Kelvin sign, as `K`), and for `conllu`, a drawn
-  word in which a prefix such as `ൎ` has taken in the space after it, and the comment in the open
-  question.
+- `draw` and `conllu` refuse a sentence, by its number, if it wouldn't read back. Both refuse a
+  joiner after a sign that's stored as ASCII (the Kelvin sign, as `K`). `conllu` also refuses a
+  drawn word in which a prefix such as `ൎ` has taken in the space after it, and a drawing's comment
+  that a list would take for a word. No other case is known.

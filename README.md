@@ -117,8 +117,8 @@ is put in quotes, so a drawn `"a"` is printed as `"""a"""`. Other CoNLL-U tools 
 
 ## Comments
 `draw` and `conllu` print all of a sentence's comments above it, in order and as written, without
-any byte-order mark or a spreadsheet's quotes. Comments that have no sentence of their own go with
-the next one, or else with the last.
+any byte-order mark, or the quotes of a comment whose first cell is quoted. Comments that have no
+sentence of their own go with the next one, or else with the last.
 
 A comment, in a list or a drawing, is refused at any control character, U+2028 or U+2029 in it. It
 may have tabs, and CRs at the very end of its line.
@@ -189,7 +189,8 @@ Only tested:
   command answers the same for a list as for a drawing of the same trees.
 - That random sheets give the words, heads, labels and comments in their cells, whether they quote
   every cell or only some, and that a drawing keeps its quotes.
-- That no word is lost to a broken number, or to a line break other than LF.
+- That no word is lost to a line break other than LF, or to a broken number, unless that makes its
+  line a comment or a skipped one.
 - Which sentence a comment goes with, that it's kept as written, and that it's refused at a control
   character.
 - That `draw` and `conllu` don't refuse a sentence for failing to read back, even with words such as
@@ -197,7 +198,7 @@ Only tested:
 - That a damaged drawing is refused at the line and column of its fault, without a crash. An
   independent slow reader says which ones still show a tree, and those have to give that tree.
 - Which invisible characters a word keeps.
-- That a dotted bar or an arrow is refused, whatever its symbol, and that other labels aren't.
+- That a label with loose symbols is refused, and that other labels aren't.
 - The rule for words that were divided differently, against a slow model, and that one text is
   compared wherever its spaces are, even among blanks.
 - That the redrawing has just the disputed arcs, and can be traced back to them.
