@@ -1,12 +1,5 @@
 # Notes
 
-## Open questions
-- What should `conllu` do with a drawing's comment such as `#N/A→a→b→c` (`→` is a tab), which a list
-  would take for a wrongly numbered word? For now it refuses the sentence, to keep rule 7.
-- Should rule 9 cover how a list is told from a drawing? For now a file whose first number has a
-  space before it (` 1`), or nothing but empty cells after it, is a list only if those are quoted.
-  Otherwise it's read as a drawing, and refused at its first inner tab.
-
 ## Rules that must always hold
 1. In an accepted sentence, every word but the root has exactly one parent, and there are no cycles.
 2. Every arc that I drew is in the table, between the words that I drew it between. Arcs that cross,
@@ -19,8 +12,9 @@
    labels and comments, at any width and in either style.
 8. A list is accepted only if each sentence is one tree. A tree gives the same table, disagreements
    and drawing whether it came from a list or a drawing.
-9. A sheet gives just the words, heads and labels that were in its cells, whether it quotes every
-   cell or only those that need it. A comment whose first cell is quoted gives just its cells too.
+9. A sheet that's known for a list gives just the words, heads and labels that were in its cells,
+   whether it quotes every cell or only those that need it. A comment whose first cell is quoted
+   gives just its cells too.
 10. Quotes mean nothing special in a drawing, and never cause one to be read as a list.
 11. No sentence or word of my file vanishes without a refusal, except on a line that README.md calls
     a comment or skipped.
