@@ -825,3 +825,153 @@ test "a Mongolian vowel separator and an Arabic suffix's joiner are kept" with s
     expect run_command("draw - --ascii", input: stdout) == CommandResult { stdout }
   })
 }
+
+test "a table is traced through a root mark, crossings and tags" with scenarios {
+  drawing = """
+                          root
+             +----nmod-----|------[1]
+             |+---nsubj---+|+-obl-[2]
+    +-det-+  ||  +--aux--+|||
+    v     |  |v  v       ||v|
+    A   hearing  is     scheduled
+
+    [2]-------------+
+    [1]------+      |
+    +-case-+ |      |
+    v      | v      v
+    on     that   today
+
+    """
+  stdout = """
+    #  word       head  head word  label
+    1  A             2  hearing    det
+    2  hearing       4  scheduled  nsubj
+    3  is            4  scheduled  aux
+    4  scheduled     0  -          root
+    5  on            6  that       case
+    6  that          2  hearing    nmod
+    7  today         4  scheduled  obl
+
+    """
+  with_tool(() => {
+    expect run_command("table -", input: drawing) == CommandResult { stdout }
+  })
+}
+
+const icecream = """
+  +-nsubj-+ +--obj--+
+  v       | |       v
+  We      like     icecream
+
+  """
+
+test "a word that's divided and given another label is disputed" with scenarios {
+  ice_cream = """
+              +-------obl--------+
+    +-nsubj-+ |     +-compound-+ |
+    v       | |     v          | v
+    We      like   ice        cream
+
+    """
+  stdout = """
+    A: ana.txt
+    B: ben.txt
+
+    Sentence 1
+    A has "icecream" where B has "ice cream".
+
+    by  #  word      head  head word  label
+    A   3  icecream     2  like       obj
+    B   4  cream        2  like       obl
+
+        ┌────B:obl─────┐
+        │┌─A:obj─┐     │
+        ││       ▼     ▼
+    We like     ice~ cream
+
+    Disagreements in 1 of 1 sentence.
+
+    """
+  with_tool(() => {
+    write_file("ana.txt", icecream)
+    write_file("ben.txt", ice_cream)
+    expect run_command("compare ana.txt ben.txt") == CommandResult { exit_code: 1, stdout }
+  })
+}
+
+test "another style, height, line break and division are no disagreement" with scenarios {
+  ice_cream = """
+    ╭─nsubj─╮
+    │       │╭─[x]
+    ▼       ││
+    We     like
+
+    [x]──obj─────╮
+    ╭─compound─╮ │
+    ▼          │ ▼
+    ice       cream
+
+    """
+  stdout = """
+    A: ana.txt
+    B: ben.txt
+
+    Sentence 1
+    A has "icecream" where B has "ice cream".
+
+    No disagreements in 1 sentence.
+
+    """
+  with_tool(() => {
+    write_file("ana.txt", icecream)
+    write_file("ben.txt", ice_cream)
+    expect run_command("compare ana.txt ben.txt") == CommandResult { stdout }
+  })
+}
+
+test "a word with two parents is refused at its second arrowhead" with scenarios {
+  with_tool(() => {
+    write_file("two.txt", "+-obj-++-nsubj-+\n|     vv       |\nsaw   her    leave\n")
+    expect run_command("table two.txt")
+      == trouble(`two.txt:2:8: "her" has two parents, "saw" and "leave"`)
+  })
+}
+
+test "draw keeps a label that would pass for a line off its bar's end" with scenarios {
+  input = tabbed(["1;Which;3;??", "2;is;4;cop", "3;one;4;nsubj", "4;ready;0;root"])
+  stdout = """
+          +----cop-----+
+      +--??--++-nsubj-+|
+      v   v  |v       ||
+    Which is one     ready
+
+    """
+  with_tool(() => {
+    expect run_command("draw - --ascii", input: input) == CommandResult { stdout }
+  })
+}
+
+test "a skipped line doesn't swallow the words after a lone CR" with scenarios {
+  with_tool(() => {
+    write_file("old.tsv", tabbed(["1-2;du;_;_\r1;de;0;root\r2;le;1;det\r\r", "1;Go;0;root"]))
+    expect run_command("table old.tsv")
+      == trouble("old.tsv:1:10: another word starts after U+000D here, so end the line with LF")
+  })
+}
+
+test "conllu names the sentence whose comment a list would take for a word" with scenarios {
+  with_tool(() => {
+    write_file("note.txt", tabbed(["Stop", "===", "#N/A;no;gloss;yet", "Go"]))
+    expect run_command("conllu note.txt") == trouble(
+      "note.txt: sentence 2 has a word, label or comment that wouldn't read back the same"
+    )
+  })
+}
+
+test "a file whose first number has a space before it is read as a drawing" with scenarios {
+  with_tool(() => {
+    write_file("sheet.tsv", tabbed([" 1;Go;0;root"]))
+    expect run_command("table sheet.tsv")
+      == trouble("sheet.tsv:1:3: a tab has no fixed width, so use spaces")
+  })
+}
