@@ -32,7 +32,7 @@ pub fn unquote(field: Str) -> Text? {
 }
 
 // The text of a quoted field, with its own quotes still in pairs.
-pub fn between_quotes(field: Str) -> Str? {
+fn between_quotes(field: Str) -> Str? {
   inside = try (try field.strip_prefix(`"`)).strip_suffix(`"`)
   if inside.replace(`""`, "").has('"') { none } else { inside }
 }

@@ -2,8 +2,8 @@
 import unicode
 import ./bars { as_label }
 import ./cells { Row, is_blank }
+import ./fields { Field }
 import ./file_lines { comment_text, is_comment }
-import ./quotes { between_quotes, quote, unquote }
 import ./refusal { Fault, Place, Refusal }
 import ./tree { Arc, NotATree, Tree, cycle_from_earliest }
 
@@ -18,7 +18,7 @@ pub fn is_word_list(lines: [Str]) -> Bool {
   first = lines.first_where(line => not is_empty_line(line) and not starts_as_comment(line))
     else return lines.any(line => has_error_for_number(line) and line.trim_end().has('\t'))
   field = first_field(first)
-  start: Text = if quoted_text(field) is some(text) { without_padding(text) } else { field }
+  start = if field.is_quoted() { field.bare() } else { field.value() }
   start.chars.first_where(c => not unicode.is_default_ignorable(c)) is some('0'..='9')
     and first.trim_end().has('\t')
 }
@@ -26,38 +26,22 @@ pub fn is_word_list(lines: [Str]) -> Bool {
 // Returns none if `line` isn't a comment. Its fields lose their quotes only if the first has some.
 pub fn list_comment(line: Str) -> Text? {
   if not starts_as_comment(line) or has_error_for_number(line) { return none }
-  if quoted_text(first_field(line)) is none { return comment_text(line) }
-  comment_text(line.split('\t').map(field => quoted_text(field) else field).join("\t"))
+  if not first_field(line).is_quoted() { return comment_text(line) }
+  comment_text(line.split('\t').map(field => copy Field(field).value()).join("\t"))
 }
 
-fn starts_as_comment(line: Str) -> Bool { is_comment(without_outer_quotes(first_field(line))) }
+fn starts_as_comment(line: Str) -> Bool { is_comment(first_field(line).value()) }
 
 // A spreadsheet saves one of these where the formula for a word's number has failed.
 fn has_error_for_number(line: Str) -> Bool {
-  bare(first_field(line)) is "#REF!" | "#VALUE!" | "#N/A" and line.split('\t').count() is 4 | 10
+  first_field(line).bare() is "#REF!" | "#VALUE!" | "#N/A" and line.split('\t').count() is 4 | 10
 }
 
-fn first_field(line: Str) -> Str { line.cut('\t').0 }
+fn first_field(line: Str) -> Field { Field(line.cut('\t').0) }
 
 // A spreadsheet saves an empty row as a line of tabs, and may quote its empty or blank cells.
 pub fn is_empty_line(line: Str) -> Bool {
-  line.split('\t').all(field => without_outer_quotes(field).chars.all(c => is_padding(c)))
-}
-
-// The field that's read as `cell`. CoNLL-U has no quoting, so only what looks quoted gets any.
-pub fn field_for(cell: Str) -> Text {
-  if quoted_text(cell) is none { cell } else { quote(cell) }
-}
-
-fn quoted_text(field: Str) -> Text? { unquote(without_padding(field)) }
-
-// This is enough to tell a number, a blank or a comment, and saves copying every field.
-fn without_outer_quotes(field: Str) -> Str { between_quotes(without_padding(field)) else field }
-
-fn without_padding(text: Str) -> Str { unicode.trim_where(text, c => is_padding(c)) }
-
-fn is_padding(c: Char) -> Bool {
-  c.is_space() or (unicode.is_default_ignorable(c) and unicode.char_width(c) == 0)
+  line.split('\t').all(field => Field(field).bare().is_empty())
 }
 
 // Returns none if `lines` has only comments and skipped lines.
@@ -98,10 +82,11 @@ spec fn says(line: Line, number: Int, entry: Entry) -> Bool {
   opaque
   is_short = line.fields.size == 4
   (is_short or line.fields.size == 10)
-    and line.bare(0).parse_digits(10) == number
-    and as_word(line.text(1)) == entry.word
-    and line.bare(if is_short { 2 } else { 6 }).parse_digits(10) == entry.head
-    and (entry.head == 0 or as_label(line.text(if is_short { 3 } else { 7 })) == entry.label)
+    and line.field(0).bare().parse_digits(10) == number
+    and as_word(line.field(1).spelling()) == entry.word
+    and line.field(if is_short { 2 } else { 6 }).bare().parse_digits(10) == entry.head
+    and (entry.head == 0
+      or as_label(line.field(if is_short { 3 } else { 7 }).spelling()) == entry.label)
 }
 
 spec fn has_entry(tree: Tree, at: Size, entry: Entry) -> Bool {
@@ -125,7 +110,8 @@ const word_field = 1
 // CoNLL-U numbers a contraction like 1-2, and a word that's only understood like 1.1. It never
 // writes 2.0, which is how a spreadsheet may save the number 2.
 fn Line.is_skipped(self) -> Bool {
-  number = @bare(0)
+  first = @field(0)
+  number = first.bare()
   (before, after) = if number.has('-') { number.cut('-') } else { number.cut('.') }
   rest = after else return false
   is_number(before) and is_number(rest) and (number.has('-') or rest.bytes.any(b => b != '0'))
@@ -142,14 +128,16 @@ fn Line.entry(self, number: Int) -> Entry {
     else => fail @refusal(0, :field_count(@fields.size))
   }
 
-  if @bare(0).parse_digits(10) != number { fail @refusal(0, :out_of_order(number)) }
+  if @field(0).bare().parse_digits(10) != number { fail @refusal(0, :out_of_order(number)) }
 
-  word = as_word(@text(word_field)) else fail @refusal(word_field, :bad_word(@text(word_field)))
-  head = @bare(head_field).parse_digits(10) else fail @refusal(head_field, :bad_head)
+  word = as_word(@field(word_field).spelling())
+    else fail @refusal(word_field, :bad_word(@field(word_field).spelling()))
+  head = @field(head_field).bare().parse_digits(10) else fail @refusal(head_field, :bad_head)
   label = if head == 0 {
     ""
   } else {
-    as_label(@text(label_field)) else fail @refusal(label_field, :bad_label(@text(label_field)))
+    as_label(@field(label_field).spelling())
+      else fail @refusal(label_field, :bad_label(@field(label_field).spelling()))
   }
 
   @refuse_hidden_line()
@@ -161,7 +149,7 @@ fn Line.entry(self, number: Int) -> Entry {
 fn Line.refuse_hidden_line(self) {
   for field in 1..@fields.size - 3 {
     (before, after) = unicode.split_suffix_where(@fields[field], c => not is_line_break(c))
-    if before.chars.last() is some(c) and is_number(bare(after)) {
+    if before.chars.last() is some(c) and is_number(Field(after).bare()) {
       fail @refusal(field, :hidden_line(c))
     }
   }
@@ -169,24 +157,7 @@ fn Line.refuse_hidden_line(self) {
 
 fn is_line_break(c: Char) -> Bool { c is '\n'..='\r' | '\u{85}' | '\u{2028}' | '\u{2029}' }
 
-// A cell that holds a number, without the spaces or invisible characters around it.
-fn bare(field: Str) -> Str { without_padding(without_outer_quotes(field)) }
-
-fn Line.bare(self, field: Size) -> Str { bare(@fields[field]) }
-
-fn Line.text(self, field: Size) -> Text {
-  if quoted_text(@fields[field]) is some(cell) { trimmed(cell) } else { trimmed(@fields[field]) }
-}
-
-// A cell without the spaces around it. An invisible character that touches the text may be part of
-// it, as in an emoji.
-fn trimmed(cell: Str) -> Text {
-  (before, rest) = unicode.split_prefix_where(cell, c => is_padding(c))
-  (text, after) = unicode.split_suffix_where(rest, c => is_padding(c))
-  (_, first) = unicode.split_suffix_where(before, c => not c.is_space())
-  (last, _) = unicode.split_prefix_where(after, c => not c.is_space())
-  "{first}{text}{last}"
-}
+fn Line.field(self, field: Size) -> Field { Field(@fields[field]) }
 
 fn Line.place(self, field: Size) -> Place {
   Place { line: @number, column: 1 + @fields[..field].sum(text => unicode.display_width(text) + 1) }

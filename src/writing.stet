@@ -1,7 +1,7 @@
 // Writes whole sentences with their comments, as a file that the program can read again.
 import ./drawing { Style, draw_tree }
+import ./fields { field_for }
 import ./reading { CommentedTree, read_sentences }
-import ./word_list { field_for }
 
 pub type Format = drawings(style: Style, width: Int) | conllu
 
