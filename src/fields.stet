@@ -6,7 +6,9 @@ import ./quotes { quote, unquote }
 pub type Field { saved: Str, unquoted: Text? }
 
 // `saved` is the field as it stands in the file. Padding may come outside its quotes too.
-pub fn Field.new(saved: Str) -> Field { Field { saved, unquoted: unquote(without_padding(saved)) } }
+pub inline fn Field.new(saved: Str) -> Field {
+  Field { saved, unquoted: unquote(without_padding(saved)) }
+}
 
 pub fn Field.is_quoted(self) -> Bool { @unquoted is not none }
 

@@ -26,21 +26,31 @@ pub fn unquote(field: Str) -> Text? {
 
   claim if result is some(cell) { is_saved_as(cell.bytes, field.bytes) }
 
-  inside = try between_quotes(field)
+  inside = try (try field.strip_prefix(`"`)).strip_suffix(`"`)
+
+  // Most have no quotes of their own, and needn't be searched for pairs.
+  if not inside.has('"') {
+    proof nothing_to_double(inside.bytes)
+    return inside
+  }
+
+  if inside.replace(`""`, "").has('"') { return none }
+
   proof doubling_undoes_halving(inside.bytes)
   inside.replace(`""`, `"`)
-}
-
-// The text of a quoted field, with its own quotes still in pairs.
-fn between_quotes(field: Str) -> Str? {
-  inside = try (try field.strip_prefix(`"`)).strip_suffix(`"`)
-  if inside.replace(`""`, "").has('"') { none } else { inside }
 }
 
 proof fn replacing_doubles(cell: [u8]) {
   claim cell.replace(`"`, `""`) == doubled(cell)
 
   if cell.size > 0 { replacing_doubles(cell[1..]) }
+}
+
+proof fn nothing_to_double(cell: [u8]) {
+  require not cell.has('"')
+  claim doubled(cell) == cell
+
+  if cell.size > 0 { nothing_to_double(cell[1..]) }
 }
 
 proof fn halving_undoes_doubling(cell: [u8]) {
