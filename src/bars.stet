@@ -6,6 +6,7 @@ part bars_spec
 
 import unicode
 import ./cells { Row }
+import ./invisible { without_first_lead }
 import ./marks { is_arrowhead, is_stroke, mark_at, mark_of }
 import ./refusal { Place }
 
@@ -66,7 +67,7 @@ fn Canopy.add_row(edit self, row: Row, below: [Row]) {
       _ if has_stem => fail row.refusal(column, :broken_stem)
       :blank => {}
       :text if is_root_mark(row, column) => column = @add_root_mark(row, column, below)
-      else => fail row.refusal(column, :stray_text(row.text(column, row.word_end(column))))
+      else => fail row.refusal(column, :stray_text(label_text(row, column, row.word_end(column))))
     }
 
     column += 1
@@ -231,7 +232,7 @@ fn read_label(row: Row, start: Size, end: Size) -> Text? {
     from = column
     while column < end and is_off_the_line(row, column) { column += 1 }
     if column > from {
-      stretch = row.text(from, column)
+      stretch = label_text(row, from, column)
       if stretch == " " or stretch.contains("  ") { fail row.refusal(from, :gap_in_bar) }
 
       text = stretch.trim()
@@ -252,6 +253,13 @@ fn read_label(row: Row, start: Size, end: Size) -> Text? {
   }
 
   label
+}
+
+// Unlike a word, a label doesn't keep a joiner that it starts with, even after a space inside it.
+fn label_text(row: Row, start: Size, end: Size) -> Text {
+  var text = ""
+  for cell in row.cells[start..end] { text.add(without_first_lead(cell)) }
+  unicode.nfc(text)
 }
 
 // Returns the label that `text` would be on a bar, or none if no bar could have all of it as one.

@@ -17,6 +17,12 @@ test "a joiner is kept only where it could change how a character looks" {
   expect cells_of("e\u{34f}\u{301}") == "e\u{34f}\u{301}"
 }
 
+test "an invisible character that shapes the letter after it is in that letter's cell" {
+  expect cells_of("\u{200d}é\u{180e}猫\u{180e}é \u{200d}é")
+    == "\u{200d}é/\u{180e}猫//\u{180e}é/ /\u{200d}é"
+  expect cells_of("é\u{200b}\u{180e}é \u{180e}é") == "é/é/ /é"
+}
+
 test "what has no width of its own is refused" {
   expect Row(7, "猫\tb") fails Refusal { place: Place { line: 7, column: 3 }, fault: :tab }
   expect Row(1, "a\u{1b}[0m") fails Refusal { fault: :unprintable('\u{1b}'), .. }

@@ -1,8 +1,7 @@
 // Puts two annotators' disputed arcs over one row of words.
-import unicode
 import ./analysis { Analysis, Span }
-import ./cells { joiner, vowel_separator }
 import ./comparison { Comparison, Side }
+import ./invisible { with_leads }
 import ./tree { Arc }
 
 // The sentence is cut wherever either of them cut it. A piece is part or all of one word on each
@@ -24,7 +23,7 @@ pub fn cut_into_pieces(comparison: Comparison) -> List<Piece> {
 
     text = whole_word(a, first_word, span)
       else whole_word(b, second_word, span)
-      else start_of_word(starting_word, a.letters[start..end])
+      else with_leads(a.letters[start..end], starting_word)
     is_joined = a.spans[first_word].end != b.spans[second_word].end
     pieces.push(Piece { text, first_word, second_word, is_joined })
     start = end
@@ -35,24 +34,6 @@ pub fn cut_into_pieces(comparison: Comparison) -> List<Piece> {
 
 fn whole_word(analysis: Analysis, word: Size, span: Span) -> Text? {
   if analysis.spans[word] == span { analysis.tree.words[word] } else { none }
-}
-
-// Returns `letters`, which start `word`, with the word's first joiner and the vowel separators
-// between them. Those aren't letters, but without them the piece would look like another.
-fn start_of_word(word: Str, letters: Str) -> Text {
-  var text: Text = if word.starts_with(joiner) { joiner } else { "" }, rest = letters
-  for c in unicode.nfd(word).chars {
-    if rest.is_empty() { break }
-
-    if rest.strip_prefix("{c}") is some(later) {
-      text.push_char(c)
-      rest = later
-    } else if "{c}" == vowel_separator {
-      text.push_char(c)
-    }
-  }
-
-  unicode.nfc(text)
 }
 
 pub fn Piece.shown(self) -> Text {

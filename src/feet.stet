@@ -27,7 +27,7 @@ spec fn are_apart(words: [Word]) -> Bool {
 spec fn is_word_of(row: Row, word: Word) -> Bool {
   is_run(row, word.start, word.end)
     and word.end <= row.cells.size
-    and if row.word(word.start, word.end) returns text { word.text == text }
+    and if row.text(word.start, word.end) returns text { word.text == text }
 }
 
 spec fn is_over(word: Word, column: Int) -> Bool { word.start <= column < word.end }
@@ -80,7 +80,7 @@ pub fn read_words(row: Row) -> List<Word> {
 
     end = row.word_end(start)
     if end > start {
-      words.push(Word { text: row.word(start, end), place: row.place(start), start, end })
+      words.push(Word { text: row.text(start, end), place: row.place(start), start, end })
     }
 
     start = end + 1

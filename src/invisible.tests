@@ -132,3 +132,8 @@ test "a label keeps a vowel separator, but not a joiner that it starts with" {
   )
   expect read_sentences(file)[0].tree.parents[1]?.label == "\u{1837}\u{180e}\u{1820}"
 }
+
+test "a label loses a joiner after a space too, unless a vowel sign clings to it" {
+  (typed, kept) = each(("a \u{200d}\u{647}", "a \u{647}"), ("a \u{200d}ำ", "a \u{200d}ำ"))
+  expect read_sentences("1\tx\t0\t\n2\ty\t1\t{typed}")[0].tree.parents[1]?.label == kept
+}

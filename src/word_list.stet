@@ -83,7 +83,7 @@ fn read_entry(line: ListLine, number: Int) -> Entry {
 fn as_word(text: Str) -> Text? {
   joined = unicode.split_where(text, c => is_blank(c)).join("_")
   row = Row(1, joined) catch _ { return none }
-  if row.cells.is_empty() { none } else { row.word(0, row.cells.size) }
+  if row.cells.is_empty() { none } else { row.text(0, row.cells.size) }
 }
 
 fn tree_of(entries: [Entry]) -> Tree {
