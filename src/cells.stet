@@ -3,6 +3,7 @@
 import unicode
 import ./invisible { cell_for }
 import ./refusal { Fault, Place, Refusal }
+import ./spaces { is_printable_space }
 
 // Each cell is a character as a person sees it, with any invisible ones that it keeps. Every kind
 // of space is " ", and the second column of a wide character is "".
@@ -20,7 +21,7 @@ pub fn Row.new(line: Int, text: Str) -> Row {
     }
 
     // An accent after a space is part of the space's grapheme, but it has no letter to sit on.
-    (spaces, rest) = unicode.split_prefix_where(grapheme, c => is_blank(c))
+    (spaces, rest) = unicode.split_prefix_where(grapheme, c => is_printable_space(c))
     if not spaces.is_empty() { row.cells.grow_by(unicode.display_width(spaces), " ") }
 
     width = row.measure(rest)
@@ -46,8 +47,6 @@ inline fn Row.measure(self, grapheme: Str) -> Int {
 }
 
 fn Row.last_character(self) -> Str { @cells.last_where(cell => cell != "") else " " }
-
-pub fn is_blank(c: Char) -> Bool { c.is_space() and not c.is_unsafe_to_print() }
 
 pub fn Row.is_blank(self) -> Bool { @cells.all(cell => cell == " ") }
 

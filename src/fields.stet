@@ -2,6 +2,7 @@
 // unwrapped: first its quotes come off, and then the padding around what's left.
 import unicode
 import ./quotes { quote, unquote }
+import ./spaces { is_padding }
 
 pub type Field { saved: Str, unquoted: Text? }
 
@@ -37,7 +38,3 @@ pub fn field_for(value: Str) -> Text {
 }
 
 fn without_padding(text: Str) -> Str { unicode.trim_where(text, c => is_padding(c)) }
-
-fn is_padding(c: Char) -> Bool {
-  c.is_space() or (unicode.is_default_ignorable(c) and unicode.char_width(c) == 0)
-}

@@ -1,15 +1,14 @@
 // The lines of a file that are neither arcs nor words.
 import unicode
 import ./refusal { Place, Refusal }
+import ./spaces { is_unseen }
 
 pub fn is_divider(line: Str) -> Bool {
   (rule, rest) = unicode.split_prefix_where(line, c => c == '=' or unicode.is_default_ignorable(c))
   rule.count("=") >= 3 and may_follow_divider(rest)
 }
 
-pub fn may_follow_divider(text: Str) -> Bool {
-  text.chars.all(c => c.is_space() or unicode.is_default_ignorable(c))
-}
+pub fn may_follow_divider(text: Str) -> Bool { text.chars.all(c => is_unseen(c)) }
 
 // A byte-order mark, or a mark of the text's direction, may come before the #.
 pub fn is_comment(line: Str) -> Bool {

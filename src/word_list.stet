@@ -1,9 +1,10 @@
 // Builds a sentence's tree from a word list, which has a line of fields for each word.
 import unicode
 import ./bars { as_label }
-import ./cells { Row, is_blank }
+import ./cells { Row }
 import ./list_lines { ListLine }
 import ./refusal { Place, Refusal }
+import ./spaces { is_printable_space }
 import ./tree { Arc, NotATree, Tree, cycle_from_earliest }
 
 pub fn read_tree(lines: [ListLine]) -> Tree {
@@ -81,7 +82,7 @@ fn read_entry(line: ListLine, number: Int) -> Entry {
 
 // Returns the word that `text` would be in a drawing, or none if no drawing could hold it.
 fn as_word(text: Str) -> Text? {
-  joined = unicode.split_where(text, c => is_blank(c)).join("_")
+  joined = unicode.split_where(text, c => is_printable_space(c)).join("_")
   row = Row(1, joined) catch _ { return none }
   if row.cells.is_empty() { none } else { row.text(0, row.cells.size) }
 }
