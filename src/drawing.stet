@@ -1,6 +1,5 @@
 // Draws arcs above words, in the notation that the program reads.
 import unicode
-import ./bars { has_line_in_it }
 import ./layout { Layout, Line, label_room, left_word, right_word }
 import ./line_breaks { break_lines }
 import ./packing { Reach, pack }
@@ -11,36 +10,25 @@ pub table Style | dash: Str | upright: Str | left_corner: Str | right_corner: St
   ascii         | "-"       | "|"          | "+"              | "+"               | "v"
 }
 
-// The arcs needn't form a tree.
-pub fn draw(words: [Text], take arcs: List<Arc>, style: Style, width: Int) -> Text {
-  layout = Layout(words, arcs)
-  draw_lines(layout, break_lines(layout, width), style)
+// Draws the disputed arcs for `compare`. They needn't form a tree.
+pub fn redraw(words: [Text], take arcs: List<Arc>, style: Style, width: Int) -> Text {
+  draw_layout(Layout(words, arcs, :person), style, width)
 }
 
-// Unlike a redrawing, this has to read back as the same tree.
+// Draws a whole sentence for `draw`. Unlike a redrawing, this has to read back as the same tree.
 pub fn draw_tree(tree: Tree, style: Style, width: Int) -> Text {
   var arcs = List<Arc>()
   for dependent, parent in tree.parents {
     if parent is some(known) {
-      arcs.push(Arc { head: known.word, dependent, label: set_apart(known.label) })
+      arcs.push(Arc { head: known.word, dependent, label: known.label })
     }
   }
 
-  layout = Layout(tree.words, arcs, reads_back: true)
+  draw_layout(Layout(tree.words, arcs, :program), style, width)
+}
+
+fn draw_layout(layout: Layout, style: Style, width: Int) -> Text {
   draw_lines(layout, break_lines(layout, width), style)
-}
-
-// A vowel sign such as ा would join the bar before it, and a prefix such as ൎ the bar after it.
-fn set_apart(label: Str) -> Text {
-  before = if are_joined("-", label) { " " } else { "" }
-  after = if are_joined(label, "-") { " " } else { "" }
-  "{before}{label}{after}"
-}
-
-// Whether the end of `left` and the start of `right` make one character on the screen.
-fn are_joined(left: Str, right: Str) -> Bool {
-  unicode.grapheme_count("{left}{right}")
-    < unicode.grapheme_count(left) + unicode.grapheme_count(right)
 }
 
 fn draw_lines(layout: Layout, lines: [Line], style: Style) -> Text {
@@ -159,11 +147,8 @@ fn paint_bar(edit cells: List<Str>, bar: Bar, layout: Layout, style: Style) {
 
   width = unicode.display_width(arc.label)
   beside = centered(width, longest_end - longest, longest_end)
-
-  // A label such as obj?? would pass for a line if it ran up to the bar's end.
   is_clear = longest >= width
-    and not (layout.reads_back
-      and has_line_in_it(arc.label.trim(), beside == start, beside + width == end))
+    and not layout.reader.takes_for_line(arc.label, beside == start, beside + width == end)
   paint_text(edit cells, if is_clear { beside } else { centered(width, start, end) }, arc.label)
 }
 
@@ -182,14 +167,7 @@ fn words_row(layout: Layout, line: Line) -> Text {
     column = line.columns[at] + slot.text_offset()
     row.add(" ".repeat(column - filled) + slot.text)
     filled = column + unicode.display_width(slot.text)
-
-    // A prefix such as ൎ takes the space after it into its word. A zero-width space stops that, and
-    // keeps one that it has already taken from being trimmed off the line.
-    is_last = line.start + at + 1 == line.end
-    if layout.reads_back
-        and (if is_last { slot.text.ends_with(" ") } else { are_joined(slot.text, " ") }) {
-      row.add("\u{200b}")
-    }
+    row.add(layout.reader.after_word(slot.text, ends_line: line.start + at + 1 == line.end))
   }
 
   row + "\n"

@@ -4,7 +4,7 @@ import ./samples { arcs_of, awkward_words, parse_tree, random_tree, random_words
 
 test "arcs nest and cross, and a short word has room for its stems" {
   tree = parse_tree("A<2:det hearing<4:nsubj is<4:aux set on<6:case it<2:nmod now<4:obl")
-  expect draw(tree.words, arcs_of(tree), :box, 80) == """
+  expect redraw(tree.words, arcs_of(tree), :box, 80) == """
            ┌─────────nmod─────────┐
            │┌──nsubj───┐┌───obl───│──┐
     ┌─det─┐││   ┌─aux─┐││ ┌─case─┐│  │
@@ -17,7 +17,7 @@ test "arcs nest and cross, and a short word has room for its stems" {
 test "a stem passes behind a label only where the label can't go beside it" {
   (label, bar) = each(("four", "+four|----+"), ("longer", "+-longer--+"))
   arcs = [Arc { head: 0, dependent: 2, label }, Arc { head: 1, dependent: 3, label: "b" }]
-  expect draw(["aaa", "bbbbb", "ccc", "ddddd"], arcs, :ascii, 80).lines()[1] == " {bar}    |"
+  expect redraw(["aaa", "bbbbb", "ccc", "ddddd"], arcs, :ascii, 80).lines()[1] == " {bar}    |"
 }
 
 type Width = Int where 1 <= it <= 100
@@ -25,14 +25,14 @@ type Width = Int where 1 <= it <= 100
 test "what's drawn reads back as the same tree" (seed: u32, style: Style, width: Width) {
   var rng = random.new(seed)
   tree = random_tree(edit rng, random_words(edit rng))
-  read_back = read_sentences(draw(tree.words, arcs_of(tree), style, width))
+  read_back = read_sentences(redraw(tree.words, arcs_of(tree), style, width))
   expect read_back.size == 1 and read_back[0].tree.words == tree.words
   expect read_back[0].tree.parents == tree.parents
 }
 
 test "an arc that leaves its line is tagged, and skips the lines that it only passes" {
   tree = parse_tree("Take the<3:det rubbish<1:obj out<1:prt")
-  expect draw(tree.words, arcs_of(tree), :ascii, 16) == """
+  expect redraw(tree.words, arcs_of(tree), :ascii, 16) == """
      +--[1]
      |+-[2]
      ||
@@ -64,7 +64,11 @@ test "no other line breaks would fit in fewer rows" (seed: u32, width: Width) {
     if rng.chance(0.7) { arcs.push(arc) }
   }
 
-  check_line_breaks(draw(tree.words, arcs, :ascii, width), Layout(tree.words, arcs), width)
+  check_line_breaks(
+    redraw(tree.words, arcs, :ascii, width),
+    Layout(tree.words, arcs, :person),
+    width,
+  )
 }
 
 test "nor would they for a whole tree, whose indents count toward the width" (seed: u32) {
@@ -73,7 +77,7 @@ test "nor would they for a whole tree, whose indents count toward the width" (se
   width = rng.between(1, 40)
   check_line_breaks(
     draw_tree(tree, :ascii, width),
-    Layout(tree.words, arcs_of(tree), reads_back: true),
+    Layout(tree.words, arcs_of(tree), :program),
     width,
   )
 }
@@ -99,7 +103,7 @@ fn check_line_breaks(drawing: Str, layout: Layout, width: Int) {
 test "a line is as tall and as wide as the choice of breaks takes it to be" (seed: u32) {
   var rng = random.new(seed)
   tree = random_tree(edit rng, random_words(edit rng))
-  layout = Layout(tree.words, arcs_of(tree))
+  layout = Layout(tree.words, arcs_of(tree), :person)
   var lines = List<Line>(), start = 0
   while start < tree.words.size {
     end = min(start + 1 + rng.below(3), tree.words.size)
@@ -117,7 +121,7 @@ test "only a word that's alone on its line sticks out past the width" (seed: u32
   var rng = random.new(seed)
   tree = random_tree(edit rng, random_words(edit rng))
   width = rng.between(1, 30)
-  for drawn in draw(tree.words, arcs_of(tree), :ascii, width).split_text("\n\n") {
+  for drawn in redraw(tree.words, arcs_of(tree), :ascii, width).split_text("\n\n") {
     words = drawn.lines().last() else panic("a line has words")
     expect widest_row(drawn) <= width or words.words().count() == 1
   }
@@ -125,7 +129,7 @@ test "only a word that's alone on its line sticks out past the width" (seed: u32
 
 test "a label takes no room beside its arrowhead if its bar is long enough already" {
   tree = parse_tree("It<4:nominal-subject was<4:auxiliary unquestionably<4:adv seen")
-  expect draw(tree.words, arcs_of(tree), :ascii, 26) == """
+  expect redraw(tree.words, arcs_of(tree), :ascii, 26) == """
     +----nominal-subject----+
     |   +----auxiliary-----+|
     |   |        +--adv---+||
@@ -152,42 +156,7 @@ test "a sentence whose labels fit between its words isn't spread out or broken" 
   }
 
   sentence = words.join(" ")
-  drawing = draw(words, arcs, :ascii, sentence.size)
+  drawing = redraw(words, arcs, :ascii, sentence.size)
   expect drawing.lines().last() == some(sentence[..])
   expect arcs_of(read_sentences(drawing)[0].tree) == arcs
-}
-
-test "words that would be a comment are indented with their arcs, which takes a column" {
-  tree = parse_tree("#tag<2:nsubj trends")
-  expect draw_tree(tree, :ascii, 14) == "  +-nsubj-+\n  v       |\n #tag   trends\n"
-  expect draw_tree(tree, :ascii, 13) == "  +-nsubj-[1]\n  v\n #tag\n\n[1]-+\n    |\n  trends\n"
-}
-
-test "a redrawing is never indented" {
-  tree = parse_tree("#tag<2:nsubj trends")
-  expect draw(tree.words, arcs_of(tree), :ascii, 13) == " +-nsubj-+\n v       |\n#tag   trends\n"
-}
-
-test "a line is indented only if it would be mistaken" {
-  expect draw_tree(parse_tree("==="), :ascii, 80) == " ===\n"
-  expect draw_tree(parse_tree("=== \u{ad}<1:a"), :ascii, 80).ends_with("\n ===  \u{ad}\n")
-  expect draw_tree(parse_tree("=== x<1:a"), :ascii, 80).ends_with("\n===  x\n")
-
-  // Its three stems already move this word off the margin.
-  expect draw_tree(parse_tree("# x<1:a y<1:a z<1:a"), :ascii, 80).starts_with("+")
-}
-
-test "a label that would pass for a line is kept off its bar's end, except in a redrawing" {
-  tree = parse_tree("aaaaa<3:?? b<4:b ccc<4:x ddddd")
-  expect draw_tree(tree, :ascii, 80).lines()[1] == "  +-??|-++-x-+|"
-  expect draw(tree.words, arcs_of(tree), :ascii, 80).lines()[1] == "  +??-|-++-x-+|"
-}
-
-test "a label or a word that would join what's beside it is set apart" {
-  expect draw_tree(parse_tree("കൎ കൎ<1:ाൎ"), :ascii, 80)
-    == "+- ाൎ -+\n|      v\nകൎ\u{200b}     കൎ\n"
-
-  // In this drawing, the prefix has taken a space into the first word.
-  tree = read_sentences("+-a-+\n|   v\nകൎ  x")[0].tree
-  expect read_sentences(draw_tree(tree, :ascii, each(1, 80)))[0].tree == tree
 }

@@ -1,6 +1,6 @@
 // Spaces words out, so that there's room above them for their stems and labels.
 import unicode
-import ./file_lines { is_comment, is_divider, may_follow_divider }
+import ./reading_back { Reader }
 import ./tree { Arc }
 
 // What a word needs, wherever it's put.
@@ -17,12 +17,14 @@ pub fn Slot.stems_offset(self) -> Int { (@width() - @arcs.size) / 2 }
 pub type Layout {
   pub readonly slots: List<Slot>,
   pub readonly arcs: List<Arc>,
-  pub readonly reads_back: Bool,  // A report's redrawing is only for people to read.
+  pub readonly reader: Reader,
   over_gap: List<Int>,  // This counts the arcs over the gap before each word, and after the last.
 }
 
-pub fn Layout.new(words: [Text], take arcs: List<Arc>, reads_back: Bool = false) -> Layout {
+pub fn Layout.new(words: [Text], take arcs: List<Arc>, reader: Reader) -> Layout {
   require arcs.all(arc => arc.head != arc.dependent and max(arc.head, arc.dependent) < words.size)
+
+  for edit arc in arcs { reader.set_apart(edit arc.label) }
 
   var slots = words.map(text => Slot { text })
   for at, arc in arcs {
@@ -36,7 +38,7 @@ pub fn Layout.new(words: [Text], take arcs: List<Arc>, reads_back: Bool = false)
     over_gap.push(over_gap[word] + starting - (slot.arcs.size - starting))
   }
 
-  Layout { slots, arcs, reads_back, over_gap }
+  Layout { slots, arcs, reader, over_gap }
 }
 
 // No tag's number is above the number of arcs.
@@ -109,15 +111,8 @@ fn Line.earliest_stem(self, layout: Layout) -> Int {
   column
 }
 
-// Words that would be taken for a comment or a divider are moved off the margin, with their arcs.
 pub fn Line.indent(self, layout: Layout) -> Int {
-  if not layout.reads_back or @columns[0] > 0 { return 0 }
-
-  first = layout.slots[@start]
-  is_mistaken = is_comment(first.text)
-    or (is_divider(first.text)
-      and layout.slots[@start + 1..@end].all(slot => may_follow_divider(slot.text)))
-  if is_mistaken and first.text_offset() == 0 { 1 } else { 0 }
+  layout.reader.indent(layout.slots[@start..@end], @columns[0])
 }
 
 pub fn Line.width(self, layout: Layout) -> Int { @indent(layout) + @inner_width(layout) }

@@ -2,7 +2,7 @@
 import unicode
 import ./comparison { Comparison, Side }
 import ./disagreements { Piece, cut_into_pieces, disputed_arcs }
-import ./drawing { Style, draw }
+import ./drawing { Style, redraw }
 import ./word_table { alignments, headings, is_row_of, word_row }
 
 pub fn report(
@@ -22,7 +22,7 @@ pub fn report(
     if not comparison.is_agreed() {
       paragraphs.push(dispute_table(comparison))
       paragraphs.push(
-        draw(pieces.map(piece => piece.shown()), disputed_arcs(comparison, pieces), style, width)
+        redraw(pieces.map(piece => piece.shown()), disputed_arcs(comparison, pieces), style, width)
       )
     }
   }

@@ -1,5 +1,5 @@
 import random
-import ./drawing { Style, draw }
+import ./drawing { Style, redraw }
 import ./samples { random_words }
 
 // Two people's disputed arcs are no tree: a word may have two parents, or none.
@@ -26,7 +26,7 @@ test "any set of arcs is drawn so that just those are traced" (
   var rng = random.new(seed)
   words = random_words(edit rng)
   arcs = random_arcs(edit rng, words.size)
-  drawing = draw(words, arcs, style, width)
+  drawing = redraw(words, arcs, style, width)
 
   var sentence = Sentence {}
   for block in drawing.split_text("\n\n") {
@@ -45,5 +45,6 @@ test "on one line, there are as many rows of bars as arcs over the busiest gap" 
       .filled_by(words.size, gap => arcs.count(arc => (arc.head < gap) != (arc.dependent < gap)))
       .max()
     else 0
-  expect draw(words, arcs, :box, 10_000).lines().size == if busiest == 0 { 1 } else { busiest + 2 }
+  expect redraw(words, arcs, :box, 10_000).lines().size
+    == if busiest == 0 { 1 } else { busiest + 2 }
 }
