@@ -1,6 +1,6 @@
 // Draws arcs above words, in the notation that the program reads.
 import unicode
-import ./layout { Layout, Line, label_room, left_word, right_word }
+import ./layout { Layout, PlacedLine, label_room, left_word, right_word }
 import ./line_breaks { break_lines }
 import ./packing { Reach, pack }
 import ./tree { Arc, Tree }
@@ -31,7 +31,7 @@ fn draw_layout(layout: Layout, style: Style, width: Int) -> Text {
   draw_lines(layout, break_lines(layout, width), style)
 }
 
-fn draw_lines(layout: Layout, lines: [Line], style: Style) -> Text {
+fn draw_lines(layout: Layout, lines: [PlacedLine], style: Style) -> Text {
   var tags = Map<Size, Text>(), drawings = List<Text>()
   for line in lines {
     var bars = assign_rows(layout, line)
@@ -53,14 +53,14 @@ fn indented(rows: Str) -> Text { rows.lines().map(row => " {row}\n").join("") }
 
 // `left` and `right` are the columns of its stems. On a side that has none, it runs to the edge of
 // the line and ends in its tag.
-type Bar { arc: Size, row: Size, left: Int? = none, right: Int? = none, tag: Text = "" }
+type PlacedBar { arc: Size, row: Size, left: Int? = none, right: Int? = none, tag: Text = "" }
 
-fn Bar.arrow_column(self, arc: Arc) -> Int? {
+fn PlacedBar.arrow_column(self, arc: Arc) -> Int? {
   if arc.dependent < arc.head { @left } else { @right }
 }
 
 // `bars` is in order from the top down.
-fn arc_rows(layout: Layout, line: Line, bars: [Bar], style: Style) -> Text {
+fn arc_rows(layout: Layout, line: PlacedLine, bars: [PlacedBar], style: Style) -> Text {
   if bars.is_empty() { return "" }
 
   // Each row starts as a copy of the stems that hang from the rows above it.
@@ -83,15 +83,15 @@ fn arc_rows(layout: Layout, line: Line, bars: [Bar], style: Style) -> Text {
   drawing + "{stems.join("").trim_end()}\n"
 }
 
-fn assign_rows(layout: Layout, line: Line) -> List<Bar> {
+fn assign_rows(layout: Layout, line: PlacedLine) -> List<PlacedBar> {
   arcs = layout.slots[line.start..line.end].flat_map(slot => slot.arcs)
   ordered = Set.of(arcs).keys().sorted_by(arc => left_word(layout.arcs[arc]))
   rows = pack(ordered.map(arc => reach(layout.arcs[arc], line))).rows
-  List.filled_by(ordered.size, at => Bar { arc: ordered[at], row: rows[at] })
+  List.filled_by(ordered.size, at => PlacedBar { arc: ordered[at], row: rows[at] })
 }
 
 // Gap 0 is the margin before the line's first word, and there's another after its last.
-fn reach(arc: Arc, line: Line) -> Reach {
+fn reach(arc: Arc, line: PlacedLine) -> Reach {
   Reach {
     start: max(left_word(arc) + 1, line.start) - line.start,
     end: min(right_word(arc), line.end) + 1 - line.start,
@@ -100,7 +100,7 @@ fn reach(arc: Arc, line: Line) -> Reach {
 
 // On each word, the bars from the left end before those to the right begin, and the highest stems
 // are in the middle. So bars that share a word never cross there.
-fn place_stems(edit bars: List<Bar>, layout: Layout, line: Line) {
+fn place_stems(edit bars: List<PlacedBar>, layout: Layout, line: PlacedLine) {
   bar_of = Map.of_pairs(List.filled_by(bars.size, at => (bars[at].arc, at)))
   for word in line.start..line.end {
     slot = layout.slots[word]
@@ -119,7 +119,7 @@ fn place_stems(edit bars: List<Bar>, layout: Layout, line: Line) {
 
 // The label goes on the line that has the arrowhead, in the longest stretch that no stem crosses.
 // If that's too short, it goes in the middle, and the stems there pass behind it.
-fn paint_bar(edit cells: List<Str>, bar: Bar, layout: Layout, style: Style) {
+fn paint_bar(edit cells: List<Str>, bar: PlacedBar, layout: Layout, style: Style) {
   from bar, layout
 
   arc = layout.arcs[bar.arc]
@@ -161,7 +161,7 @@ fn paint_text(edit cells: List<Str>, start: Int, text: Str) {
   cells[start] = text
 }
 
-fn words_row(layout: Layout, line: Line) -> Text {
+fn words_row(layout: Layout, line: PlacedLine) -> Text {
   var row = "", filled = 0
   for at, slot in layout.slots[line.start..line.end] {
     column = line.columns[at] + slot.text_offset()

@@ -85,7 +85,7 @@ test "nor would they for a whole tree, whose indents count toward the width" (se
 // Tries every way to break the sentence into lines.
 fn check_line_breaks(drawing: Str, layout: Layout, width: Int) {
   for breaks in 0..1 << (layout.slots.size - 1) {
-    var lines = List<Line>(), start = 0
+    var lines = List<PlacedLine>(), start = 0
     for end in 1..=layout.slots.size {
       if end == layout.slots.size or (breaks >> (end - 1)) % 2 == 1 {
         lines.push(layout.line(start, end))
@@ -104,7 +104,7 @@ test "a line is as tall and as wide as the choice of breaks takes it to be" (see
   var rng = random.new(seed)
   tree = random_tree(edit rng, random_words(edit rng))
   layout = Layout(tree.words, arcs_of(tree), :person)
-  var lines = List<Line>(), start = 0
+  var lines = List<PlacedLine>(), start = 0
   while start < tree.words.size {
     end = min(start + 1 + rng.below(3), tree.words.size)
     lines.push(layout.line(start, end))

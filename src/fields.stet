@@ -13,7 +13,8 @@ pub inline fn Field.new(saved: Str) -> Field {
 
 pub fn Field.is_quoted(self) -> Bool { @unquoted is not none }
 
-// What was typed into the spreadsheet, with any padding of its own.
+// What was typed into the spreadsheet, with any padding of its own. README.md calls that a cell,
+// but in the code a cell is always one column of a row on the screen.
 pub fn Field.value(self) -> Str {
   if @unquoted is some(text) { text[..] } else { @saved }
 }

@@ -59,7 +59,7 @@ test "a word keeps just the invisible characters that spell it, in every format"
   typed = List.filled_by(rng.between(1, 5), _ => random_word(edit rng))
   kept = typed.map(word => as_kept(word))
   list = list_out(edit rng, tree_from(seed, typed))
-  sheet = save_sheet(edit rng, list.lines().map(line => line.split('\t').map(cell => "{cell}")))
+  sheet = save_sheet(edit rng, list.lines().map(line => line.split('\t').map(value => "{value}")))
   for file in [list, sheet, scribble(edit rng, tree_from(seed, kept))] {
     sentences = read_sentences(file)
     expect sentences[0].tree == tree_from(seed, kept)

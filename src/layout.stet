@@ -56,7 +56,7 @@ type OpenBar { arc: Size, earliest_end: Int }
 
 // The words `start..end`, placed from left to right. An arc is drawn only on the lines that have
 // its ends, so one that passes over a whole line takes no row there.
-pub type Line {
+pub type PlacedLine {
   pub readonly start: Size,
   pub readonly end: Size,
   pub readonly columns: List<Int> = [],  // This is where each word's slot begins.
@@ -67,14 +67,14 @@ pub type Line {
   passing: Int,  // This counts the arcs that have neither end on the line.
 }
 
-pub fn Layout.line(self, start: Size, end: Size) -> Line {
+pub fn Layout.line(self, start: Size, end: Size) -> PlacedLine {
   arriving = @over_gap[start]
-  var line = Line { start, end: start, most_over_a_gap: arriving, passing: arriving }
+  var line = PlacedLine { start, end: start, most_over_a_gap: arriving, passing: arriving }
   while line.end < end { line.add_word(self) }
   line
 }
 
-pub fn Line.add_word(edit self, layout: Layout) {
+pub fn PlacedLine.add_word(edit self, layout: Layout) {
   slot = layout.slots[@end]
   var column = if @columns.is_empty() { 0 } else { @text_end + 1 }
   if not slot.arcs.is_empty() {
@@ -97,7 +97,7 @@ pub fn Line.add_word(edit self, layout: Layout) {
 }
 
 // The next word's stems have to clear any tags, and the labels of the bars that end on it.
-fn Line.earliest_stem(self, layout: Layout) -> Int {
+fn PlacedLine.earliest_stem(self, layout: Layout) -> Int {
   var column = if layout.over_gap[@start] > 0 { layout.tag_width() + 1 } else { 0 }
   for at in layout.slots[@end].arcs {
     arc = layout.arcs[at]
@@ -111,14 +111,14 @@ fn Line.earliest_stem(self, layout: Layout) -> Int {
   column
 }
 
-pub fn Line.indent(self, layout: Layout) -> Int {
+pub fn PlacedLine.indent(self, layout: Layout) -> Int {
   layout.reader.indent(layout.slots[@start..@end], @columns[0])
 }
 
-pub fn Line.width(self, layout: Layout) -> Int { @indent(layout) + @inner_width(layout) }
+pub fn PlacedLine.width(self, layout: Layout) -> Int { @indent(layout) + @inner_width(layout) }
 
 // The width without the indent, which `columns` leaves out too.
-pub fn Line.inner_width(self, layout: Layout) -> Int {
+pub fn PlacedLine.inner_width(self, layout: Layout) -> Int {
   if @open_bars.is_empty() { return @text_end }
 
   var tag_column = @stems_end + 1
@@ -130,7 +130,7 @@ pub fn Line.inner_width(self, layout: Layout) -> Int {
 }
 
 // The rows that the line takes: its bars, their feet, its words and a blank one.
-pub fn Line.height(self) -> Int {
+pub fn PlacedLine.height(self) -> Int {
   bar_rows = @most_over_a_gap - @passing
   if bar_rows == 0 { 2 } else { bar_rows + 3 }
 }

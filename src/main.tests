@@ -688,7 +688,7 @@ test "a quoted comment loses its quotes, and any other keeps them" with scenario
   })
 }
 
-test "a list may have every cell quoted" with scenarios {
+test "a list may have every field quoted" with scenarios {
   input = """
     "1"\t"Vive"\t"0"\t"root"
     "2-3"\t"du"\t"_"\t"_"
@@ -742,7 +742,7 @@ test "a comment can't send an escape to the terminal" with scenarios {
   })
 }
 
-test "a sheet may quote its empty cells" with scenarios {
+test "a sheet may quote its empty fields" with scenarios {
   sheet = [
     `"# text";"Go, ""home""";"";""`,
     `"1";"Go";"0";""`,

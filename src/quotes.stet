@@ -1,11 +1,11 @@
-// The double quotes that a spreadsheet may put around a cell when it saves a list.
+// The double quotes that a spreadsheet may put around a value when it saves a list.
 
-// A spreadsheet that quotes `cell` writes `field`.
-spec fn is_saved_as(cell: [u8], field: [u8]) -> Bool { field == ['"'] + doubled(cell) + ['"'] }
+// A spreadsheet that quotes `value` writes `field`.
+spec fn is_saved_as(value: [u8], field: [u8]) -> Bool { field == ['"'] + doubled(value) + ['"'] }
 
-spec fn doubled(cell: [u8]) -> [u8] {
-  first = cell.first() else return []
-  (if first == '"' { [first, first] } else { [first] }) + doubled(cell[1..])
+spec fn doubled(value: [u8]) -> [u8] {
+  first = value.first() else return []
+  (if first == '"' { [first, first] } else { [first] }) + doubled(value[1..])
 }
 
 pub fn quote(text: Str) -> Text {
@@ -17,14 +17,14 @@ pub fn quote(text: Str) -> Text {
 
 // Returns the text that `field` stands for, or none if it isn't quoted.
 pub fn unquote(field: Str) -> Text? {
-  // A quoted field gives just what was in its cell, and no other field is taken for one.
-  claim every cell: Text {
-    if is_saved_as(cell.bytes, field.bytes) { result == cell }
+  // A quoted field gives just the value that was saved, and no other field is taken for one.
+  claim every value: Text {
+    if is_saved_as(value.bytes, field.bytes) { result == value }
   } by {
-    halving_undoes_doubling(cell.bytes)
+    halving_undoes_doubling(value.bytes)
   }
 
-  claim if result is some(cell) { is_saved_as(cell.bytes, field.bytes) }
+  claim if result is some(value) { is_saved_as(value.bytes, field.bytes) }
 
   inside = try (try field.strip_prefix(`"`)).strip_suffix(`"`)
 
@@ -40,26 +40,26 @@ pub fn unquote(field: Str) -> Text? {
   inside.replace(`""`, `"`)
 }
 
-proof fn replacing_doubles(cell: [u8]) {
-  claim cell.replace(`"`, `""`) == doubled(cell)
+proof fn replacing_doubles(value: [u8]) {
+  claim value.replace(`"`, `""`) == doubled(value)
 
-  if cell.size > 0 { replacing_doubles(cell[1..]) }
+  if value.size > 0 { replacing_doubles(value[1..]) }
 }
 
-proof fn nothing_to_double(cell: [u8]) {
-  require not cell.has('"')
-  claim doubled(cell) == cell
+proof fn nothing_to_double(value: [u8]) {
+  require not value.has('"')
+  claim doubled(value) == value
 
-  if cell.size > 0 { nothing_to_double(cell[1..]) }
+  if value.size > 0 { nothing_to_double(value[1..]) }
 }
 
-proof fn halving_undoes_doubling(cell: [u8]) {
-  claim doubled(cell).replace(`""`, `"`) == cell
-  claim not doubled(cell).replace(`""`, "").has('"')
+proof fn halving_undoes_doubling(value: [u8]) {
+  claim doubled(value).replace(`""`, `"`) == value
+  claim not doubled(value).replace(`""`, "").has('"')
 
-  if cell.size > 0 {
-    replace_step(doubled(cell), `""`, `"`)
-    halving_undoes_doubling(cell[1..])
+  if value.size > 0 {
+    replace_step(doubled(value), `""`, `"`)
+    halving_undoes_doubling(value[1..])
   }
 }
 

@@ -80,28 +80,28 @@ fn dispute_rows(comparison: Comparison) -> List<List<Text>> {
   claim lists(result, "A", comparison.first) and lists(result, "B", comparison.second)
   claim result.size == dispute_count(comparison.first) + dispute_count(comparison.second)
 
-  entries = entries_for("A", comparison.first) + entries_for("B", comparison.second)
-  entries.sorted_by(entry => entry.start).map(entry => entry.row)
+  disputes = disputes_of("A", comparison.first) + disputes_of("B", comparison.second)
+  disputes.sorted_by(dispute => dispute.start).map(dispute => dispute.row)
 }
 
 // A row of the table, and where its word starts among the letters.
-data Entry { start: Size, row: List<Text> }
+data Dispute { start: Size, row: List<Text> }
 
-fn entries_for(name: Str, side: Side) -> List<Entry> {
-  claim lists(result.map(entry => entry.row), name, side)
+fn disputes_of(name: Str, side: Side) -> List<Dispute> {
+  claim lists(result.map(dispute => dispute.row), name, side)
   claim result.size == dispute_count(side)
 
-  var entries = List<Entry>()
+  var disputes = List<Dispute>()
   for word, span in side.analysis.spans {
     if side.is_disputed[word] {
-      entries.push(Entry {
+      disputes.push(Dispute {
         start: span.start,
         row: with_first(name, word_row(side.analysis.tree, word)),
       })
     }
   }
 
-  entries
+  disputes
 }
 
 fn with_first<T>(take first: T, take rest: List<T>) -> List<T> {

@@ -108,18 +108,18 @@ pub fn scribble(edit rng: Rng, tree: Tree, marks_root: Bool = false) -> Text {
       start + 1 + rng.below(tree.words.size - start)
     }
 
-    var sheet = scribble_line(edit rng, tree, start, end)
-    if marks_root and start <= tree.root < end { sheet.mark_root(edit rng, tree.root - start) }
-    drawing.add(sheet.rows.map(row => row.join("") + "\n").join("") + "\n")
+    var canvas = scribble_line(edit rng, tree, start, end)
+    if marks_root and start <= tree.root < end { canvas.mark_root(edit rng, tree.root - start) }
+    drawing.add(canvas.rows.map(row => row.join("") + "\n").join("") + "\n")
     start = end
   }
 
   drawing
 }
 
-type Sheet { rows: List<List<Text>> }
+type Canvas { rows: List<List<Text>> }
 
-fn Sheet.write(edit self, row: Int, column: Int, text: Str) {
+fn Canvas.write(edit self, row: Int, column: Int, text: Str) {
   var at = column, invisible = ""
   for grapheme in unicode.graphemes(text) {
     width = unicode.display_width(grapheme)
@@ -144,7 +144,7 @@ fn Sheet.write(edit self, row: Int, column: Int, text: Str) {
 const room = 14  // This is enough for a tag and a label.
 
 // An arc is known by its dependent, which is also its tag.
-fn scribble_line(edit rng: Rng, tree: Tree, start: Int, end: Int) -> Sheet {
+fn scribble_line(edit rng: Rng, tree: Tree, start: Int, end: Int) -> Canvas {
   var arcs = List<(Size, Size)>()
   for word in shuffled(edit rng, tree.words.size) {
     parent = tree.parents[word] else continue
@@ -154,11 +154,11 @@ fn scribble_line(edit rng: Rng, tree: Tree, start: Int, end: Int) -> Sheet {
   }
 
   feet_row = arcs.size
-  var sheet = Sheet { rows: List.filled(feet_row + 2, List<Text>()) }
+  var canvas = Canvas { rows: List.filled(feet_row + 2, List<Text>()) }
   var columns = Map<(Size, Size), Int>(), x = room + tree.words.size
   for word in start..end {
     ends = arcs.filter(((dependent, head)) => word == dependent or word == head)
-    sheet.write(feet_row + 1, x, tree.words[word])
+    canvas.write(feet_row + 1, x, tree.words[word])
     first = x + rng.below(unicode.display_width(tree.words[word])) - rng.below(max(ends.size, 1))
     for offset, at in shuffled(edit rng, ends.size) { columns[(ends[at].0, word)] = first + offset }
     x += 8 + 2 * tree.words.size + room + rng.below(3)
@@ -171,24 +171,24 @@ fn scribble_line(edit rng: Rng, tree: Tree, start: Int, end: Int) -> Sheet {
     right = columns.get((dependent, max(dependent, head)))
     from = left else 0
     to = right else x
-    for column in from..to { sheet.write(row, column, pick(edit rng, ["-", "─"])) }
+    for column in from..to { canvas.write(row, column, pick(edit rng, ["-", "─"])) }
     for stem in stems {
       crossings: List<Text> = ["|", "+", "┼", "-"]
-      sheet.write(row, stem, if from < stem < to { pick(edit rng, crossings) } else { "│" })
+      canvas.write(row, stem, if from < stem < to { pick(edit rng, crossings) } else { "│" })
     }
 
-    sheet.write(
+    canvas.write(
       row,
       from,
       if left is none { "[{dependent}]" } else { pick(edit rng, ["+", "┌", "╭"]) },
     )
-    sheet.write(
+    canvas.write(
       row,
       to,
       if right is none { "[{dependent}]" } else { pick(edit rng, ["+", "┐", "╮"]) },
     )
     if start <= dependent < end or rng.chance(0.3) {
-      sheet.write(row, from + 3 + rng.below(3), tree.parents[dependent]?.label else "")
+      canvas.write(row, from + 3 + rng.below(3), tree.parents[dependent]?.label else "")
     }
 
     for column in [left, right] {
@@ -197,16 +197,16 @@ fn scribble_line(edit rng: Rng, tree: Tree, start: Int, end: Int) -> Sheet {
   }
 
   for (dependent, word), column in columns {
-    sheet.write(feet_row, column, if word == dependent { pick(edit rng, ["v", "▼"]) } else { "|" })
+    canvas.write(feet_row, column, if word == dependent { pick(edit rng, ["v", "▼"]) } else { "|" })
   }
 
-  sheet
+  canvas
 }
 
-fn Sheet.cell(self, row: Int, column: Int) -> Str { @rows[row].get(column) else " " }
+fn Canvas.cell(self, row: Int, column: Int) -> Str { @rows[row].get(column) else " " }
 
 // Writes "root" on top, and draws its stem down through the bars to the line's word number `word`.
-fn Sheet.mark_root(edit self, edit rng: Rng, word: Int) {
+fn Canvas.mark_root(edit self, edit rng: Rng, word: Int) {
   feet_row = @rows.size - 2
   starts = List
     .filled_by(@rows[feet_row + 1].size, column => column)
@@ -256,18 +256,18 @@ pub fn list_out(edit rng: Rng, tree: Tree) -> Text {
   list
 }
 
-// Saves rows of cells as a spreadsheet would. It quotes any cell that has a quote, and of the
+// Saves rows of values as a spreadsheet would. It quotes any value that has a quote, and of the
 // others either none, some or all.
 pub fn save_sheet(edit rng: Rng, rows: [List<Text>]) -> Text {
   share = [0.0, 0.5, 1.0][rng.below(3)]
   var file = ""
   for row in rows {
-    for at, cell in row {
+    for at, value in row {
       if at > 0 { file.add("\t") }
 
-      is_quoted = cell.has('"') or rng.chance(share)
+      is_quoted = value.has('"') or rng.chance(share)
       if is_quoted { file.push('"') }
-      for c in cell.chars {
+      for c in value.chars {
         file.add(if c == '"' { `""` } else { "{c}" })
       }
 

@@ -138,7 +138,7 @@ test "a line with a quoted number is skipped too" {
   expect read(["1;x;0;", each(`"1-2";xy`, ` " 1.1 " ;_;_;_`), "2;y;1;a"]) == "x y<1:a"
 }
 
-test "a line of quoted spaces or empty cells is blank, however many it has" {
+test "a line of quoted spaces or empty fields is blank, however many it has" {
   blank = each(`" "`, `;"  "; " ";`, `""`, `"";"";"";""`, ` "" ` + `;""`.repeat(9))
   expect read([blank, "1;x;0;", blank, "1;y;0;"]) == "x / y"
 }
@@ -155,7 +155,7 @@ test "a line's end divides fields, even between quotes" {
   expect read([`1;"x;0;`, `2;y";1;a`]) == `"x y"<1:a`
 }
 
-test "a comment's cells lose their quotes only if the first is quoted" {
+test "a comment's fields lose their quotes only if the first is quoted" {
   (line, comment) = each(
     (`"# ""a"", b "`, `# "a", b `),
     (` "#a" ;"b,c"; ;`, `#a;b,c; ;`),
@@ -187,7 +187,7 @@ test "quotes don't make a list of a drawing" {
   expect read([each(`"1;x;0;`, `"x";1;0;`, `"#1";x`, `"""1""";x;0;`)]).ends_with("use spaces")
 }
 
-test "a list that's saved with quotes gives just what was in its cells" (seed: u32) {
+test "a list that's saved with quotes gives just the values that were saved" (seed: u32) {
   var rng = random.new(seed), rows = List<List<Text>>()
   remarks: List<Text> = ["#", "# a, b ", `#"`, `# "a" ""`, "\u{200f}#1"]
   sentences = List.filled_by(rng.between(1, 3), _ => CommentedTree {
@@ -218,7 +218,7 @@ fn outcome(file: Str) -> Text {
   sentences.map(sentence => describe(sentence.tree)).join(" / ")
 }
 
-test "quoting the cells of a damaged list changes neither its trees nor its refusal" (seed: u32) {
+test "quoting the fields of a damaged list changes neither its trees nor its refusal" (seed: u32) {
   var rng = random.new(seed)
   tree = random_tree(edit rng, random_words(edit rng))
   var chars = list_out(edit rng, tree).char_list()
@@ -228,7 +228,7 @@ test "quoting the cells of a damaged list changes neither its trees nor its refu
   }
 
   file = "1\tFine\t0\t\n\n" + chars.map(c => "{c}").join("")
-  rows = file.lines().map(line => line.split('\t').map(cell => "{cell}"))
+  rows = file.lines().map(line => line.split('\t').map(value => "{value}"))
   expect outcome(save_sheet(edit rng, rows)) == outcome(file)
 }
 
@@ -248,15 +248,15 @@ test "a line break that hides no word is still ignored there" {
   expect read(["1-2;a\rb;_;_\r", "1;x;a\u{2028}b;_\r;_;_;0;_;_;c\r2"]) == "x"
 }
 
-test "a comment whose first cell is quoted gives just what was in its cells" (seed: u32) {
+test "a comment whose first field is quoted gives just the values that were saved" (seed: u32) {
   var rng = random.new(seed)
   texts: List<Text> = ["", " ", "a, b ", `"`, `""`, `"a"`, "#", "1"]
 
-  // The quote in the first cell makes sure that it's quoted.
-  var cells: List<Text> = [`# 5"`]
-  for _ in 0..rng.below(11) { cells.push(texts[rng.below(texts.size)]) }
-  file = save_sheet(edit rng, [cells, ["1", "x", "0", ""]])
-  expect read_sentences(file)[0].comments == [cells.join("\t")]
+  // The quote in the first value makes sure that it's quoted.
+  var values: List<Text> = [`# 5"`]
+  for _ in 0..rng.below(11) { values.push(texts[rng.below(texts.size)]) }
+  file = save_sheet(edit rng, [values, ["1", "x", "0", ""]])
+  expect read_sentences(file)[0].comments == [values.join("\t")]
 }
 
 // Whether README.md calls a word's line a comment or skipped, if it has this for its number.
