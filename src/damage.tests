@@ -2,7 +2,7 @@
 import random { Rng }
 import ./reading { read_sentences }
 import ./refusal { Fault, Place, Refusal }
-import ./samples { arcs_of, random_tree, random_words, scribble }
+import ./samples { arcs_of, random_tree, random_words, scribble, text_of }
 import ./slow_reading { Traced, screen_cells, slow_trace }
 
 // A slip may leave a good drawing of another tree, so the slow reader says what's right.
@@ -57,8 +57,6 @@ fn points_at_fault(lines: [Str], refusal: Refusal) -> Bool {
 }
 
 const noise = " \n-|+v[]1#┌┐┼┬猫".char_list()
-
-fn text_of(chars: [Char]) -> Text { chars.map(c => "{c}").join("") }
 
 fn slip_in_a_character(edit rng: Rng, drawing: Str) -> Text {
   var chars = drawing.char_list()

@@ -1,6 +1,6 @@
 import random
 import ./reading { read_sentences }
-import ./samples { arcs_of, awkward_words, parse_tree, random_tree, random_words }
+import ./samples { SampleWidth, arcs_of, awkward_words, parse_tree, random_tree, random_words }
 
 test "arcs nest and cross, and a short word has room for its stems" {
   tree = parse_tree("A<2:det hearing<4:nsubj is<4:aux set on<6:case it<2:nmod now<4:obl")
@@ -20,9 +20,7 @@ test "a stem passes behind a label only where the label can't go beside it" {
   expect redraw(["aaa", "bbbbb", "ccc", "ddddd"], arcs, :ascii, 80).lines()[1] == " {bar}    |"
 }
 
-type Width = Int where 1 <= it <= 100
-
-test "what's drawn reads back as the same tree" (seed: u32, style: Style, width: Width) {
+test "what's drawn reads back as the same tree" (seed: u32, style: Style, width: SampleWidth) {
   var rng = random.new(seed)
   tree = random_tree(edit rng, random_words(edit rng))
   read_back = read_sentences(redraw(tree.words, arcs_of(tree), style, width))
@@ -54,7 +52,7 @@ fn widest_row(drawing: Str) -> Int {
   drawing.lines().map(row => unicode.display_width(row)).max() else 0
 }
 
-test "no other line breaks would fit in fewer rows" (seed: u32, width: Width) {
+test "no other line breaks would fit in fewer rows" (seed: u32, width: SampleWidth) {
   var rng = random.new(seed)
   tree = random_tree(edit rng, random_words(edit rng).first_items(6))
 

@@ -1,6 +1,7 @@
 // These tests run the real main on a simulated machine.
 import random
 import server/scenarios { CommandResult, run_command, start_command, write_file }
+import ./helpers { tabbed }
 import ./samples { arcs_of, list_out, random_division, random_tree, random_words, scribble }
 import ./slow_comparison { slow_disputes }
 import ./slow_reading { slow_trace }
@@ -765,9 +766,6 @@ test "a sheet may quote its empty fields" with scenarios {
     expect run_command("conllu sheet.tsv") == CommandResult { stdout: tabbed(stdout) }
   })
 }
-
-// Each ; in `lines` stands for a tab.
-fn tabbed(lines: [Str]) -> Text { lines.map(line => "{line}\n").join("").replace(";", "\t") }
 
 test "a label or word that's left empty is refused, though it's quoted" with scenarios {
   with_tool(() => {

@@ -1,15 +1,7 @@
 import random
 import tasks
-import ./samples { describe, random_tree, random_words, scribble }
-
-// Describes the sentences, or else gives the refusal.
-fn read(lines: [Str]) -> Text {
-  sentences = read_sentences(lines.join("\n")) catch refusal {
-    return "{refusal.place.line}:{refusal.place.column}: {refusal.fault.message()}"
-  }
-
-  sentences.map(sentence => describe(sentence.tree)).join(" / ")
-}
+import ./helpers { read }
+import ./samples { describe, random_tree, random_words, scribble, text_of }
 
 test "arcs nest and cross" {
   drawing = [
@@ -149,7 +141,7 @@ test "an invisible character anywhere in a drawing changes nothing" {
   for at in 0..=drawing.char_count() {
     var chars = drawing.char_list()
     chars.insert(at, invisible)
-    expect read(chars.map(c => "{c}").join("").lines()) == read(drawing.lines())
+    expect read(text_of(chars).lines()) == read(drawing.lines())
   }
 }
 
@@ -176,7 +168,7 @@ test "a damaged drawing is read or refused, without a crash or a hang" (seed: u3
     chars[at] = noise[rng.below(noise.size)]
   }
 
-  damaged = chars.map(c => "{c}").join("")
+  damaged = text_of(chars)
   _ = tasks.isolated(limits: tasks.Limits { cpu: :total(1s) }, () => read(damaged.lines()).size)
 }
 
@@ -200,7 +192,7 @@ test "an invisible character changes nothing in a comment or a divider either" {
   for at in 0..=file.char_count() {
     var chars = file.char_list()
     chars.insert(at, invisible)
-    expect read(chars.map(c => "{c}").join("").lines()) == "x / #c / =="
+    expect read(text_of(chars).lines()) == "x / #c / =="
   }
 }
 

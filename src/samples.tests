@@ -2,6 +2,7 @@
 // drawing, and follows only the notation in README.md.
 import random { Rng }
 import unicode
+import ./reading { CommentedTree }
 import ./tree { Arc, Tree }
 
 const vocabulary: List<Text> = [
@@ -9,6 +10,10 @@ const vocabulary: List<Text> = [
 ]
 
 const labels: List<Text> = ["a", "v", "root", "nmod:of", "x-comp", "my obj", "主語"]
+
+pub type SampleWidth = Int where 1 <= it <= 100
+
+pub fn text_of(chars: [Char]) -> Text { chars.map(c => "{c}").join("") }
 
 fn pick(edit rng: Rng, choices: [Text]) -> Text { choices[rng.below(choices.size)] }
 
@@ -96,6 +101,22 @@ fn labeled_tree(edit rng: Rng, words: [Text], choices: [Text]) -> Tree {
   }
 
   Tree(copy words, arcs) catch _ { panic("each word hangs from one that's already in the tree") }
+}
+
+// Each has up to two of `comments`, and is an awkward tree with the chance `awkward_share`.
+pub fn random_sentences(
+  edit rng: Rng,
+  comments: [Text],
+  awkward_share: F64,
+) -> List<CommentedTree> {
+  List.filled_by(rng.between(1, 3), _ => CommentedTree {
+    comments: List.filled_by(rng.below(3), _ => pick(edit rng, comments)),
+    tree: if rng.chance(awkward_share) {
+      awkward_tree(edit rng)
+    } else {
+      random_tree(edit rng, random_words(edit rng))
+    },
+  })
 }
 
 // Draws `tree` with random line breaks, spacing, heights and characters.
@@ -254,6 +275,16 @@ pub fn list_out(edit rng: Rng, tree: Tree) -> Text {
   }
 
   list
+}
+
+// Lists a good sentence in lines 1 and 2, and then `tree` with a few characters of `noise` in it.
+pub fn damaged_list(edit rng: Rng, tree: Tree, noise: [Char]) -> Text {
+  var chars = list_out(edit rng, tree).char_list()
+  for _ in 0..=rng.below(3) {
+    chars.insert(rng.below(chars.size), noise[rng.below(noise.size)])
+  }
+
+  "1\tFine\t0\t\n\n" + text_of(chars)
 }
 
 // Saves rows of values as a spreadsheet would. It quotes any value that has a quote, and of the

@@ -1,6 +1,6 @@
 import random
 import ./drawing { Style, redraw }
-import ./samples { random_words }
+import ./samples { SampleWidth, random_words }
 
 // Two people's disputed arcs are no tree: a word may have two parents, or none.
 fn random_arcs(edit rng: random.Rng, word_count: Size) -> List<Arc> {
@@ -16,17 +16,15 @@ fn random_arcs(edit rng: random.Rng, word_count: Size) -> List<Arc> {
   arcs
 }
 
-type Width = Int where 1 <= it <= 200
-
 test "any set of arcs is drawn so that just those are traced" (
   seed: u32,
   style: Style,
-  width: Width,
+  width: SampleWidth,
 ) {
   var rng = random.new(seed)
   words = random_words(edit rng)
   arcs = random_arcs(edit rng, words.size)
-  drawing = redraw(words, arcs, style, width)
+  drawing = redraw(words, arcs, style, width + each(0, 100))
 
   var sentence = Sentence {}
   for block in drawing.split_text("\n\n") {

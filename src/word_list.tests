@@ -1,16 +1,8 @@
 import random
-import ./reading { CommentedTree, read_sentences }
+import ./helpers { outcome, read, with_tabs }
+import ./reading { read_sentences }
 import ./samples {
-  awkward_tree, describe, list_out, random_tree, random_words, save_sheet, scribble,
-}
-
-// Describes the sentences, or else gives the refusal. Each ; in `lines` stands for a tab.
-fn read(lines: [Str]) -> Text {
-  sentences = read_sentences(lines.join("\n").replace(";", "\t")) catch refusal {
-    return "{refusal.place.line}:{refusal.place.column}: {refusal.fault.message()}"
-  }
-
-  sentences.map(sentence => describe(sentence.tree)).join(" / ")
+  damaged_list, list_out, random_sentences, random_tree, random_words, save_sheet, scribble,
 }
 
 test "a line has four fields or ten, and the root's label is ignored" {
@@ -165,8 +157,8 @@ test "a comment's fields lose their quotes only if the first is quoted" {
     ("\"\u{200f}#a\u{feff}\"", "\u{200f}#a"),
     (`#"a"`, `#"a"`),
   )
-  file = "{line}\n1;x;0;\n{line}\n2;y;1;a".replace(";", "\t")
-  expect read_sentences(file)[0].comments == List.filled(2, comment.replace(";", "\t"))
+  file = with_tabs("{line}\n1;x;0;\n{line}\n2;y;1;a")
+  expect read_sentences(file)[0].comments == List.filled(2, with_tabs(comment))
 }
 
 test "a line isn't a comment unless its first field is quoted and the text starts with #" {
@@ -190,11 +182,7 @@ test "quotes don't make a list of a drawing" {
 test "a list that's saved with quotes gives just the values that were saved" (seed: u32) {
   var rng = random.new(seed), rows = List<List<Text>>()
   remarks: List<Text> = ["#", "# a, b ", `#"`, `# "a" ""`, "\u{200f}#1"]
-  sentences = List.filled_by(rng.between(1, 3), _ => CommentedTree {
-    comments: List.filled_by(rng.below(3), _ => remarks[rng.below(remarks.size)]),
-    tree: awkward_tree(edit rng),
-  })
-
+  sentences = random_sentences(edit rng, remarks, awkward_share: 1.0)
   for sentence in sentences {
     for comment in sentence.comments { rows.push([comment]) }
     for at, parent in sentence.tree.parents {
@@ -209,27 +197,16 @@ test "a list that's saved with quotes gives just the values that were saved" (se
   expect read_sentences(save_sheet(edit rng, rows)) == sentences
 }
 
-// The sentences, or else a refusal's line and reason. Its column depends on the quotes.
-fn outcome(file: Str) -> Text {
-  sentences = read_sentences(file) catch refusal {
-    return "{refusal.place.line}: {refusal.fault.message()}"
-  }
-
-  sentences.map(sentence => describe(sentence.tree)).join(" / ")
-}
-
 test "quoting the fields of a damaged list changes neither its trees nor its refusal" (seed: u32) {
   var rng = random.new(seed)
   tree = random_tree(edit rng, random_words(edit rng))
-  var chars = list_out(edit rng, tree).char_list()
   noise = " \t\n#-.|012\u{301}\u{200b}\u{200d}\u{3000}\u{1b}".char_list()
-  for _ in 0..=rng.below(3) {
-    chars.insert(rng.below(chars.size), noise[rng.below(noise.size)])
-  }
-
-  file = "1\tFine\t0\t\n\n" + chars.map(c => "{c}").join("")
+  file = damaged_list(edit rng, tree, noise)
   rows = file.lines().map(line => line.split('\t').map(value => "{value}"))
-  expect outcome(save_sheet(edit rng, rows)) == outcome(file)
+
+  // A refusal's column depends on the quotes.
+  expect outcome(save_sheet(edit rng, rows), shows_column: false)
+    == outcome(file, shows_column: false)
 }
 
 test "a control character in a quoted comment is refused, inside its quotes or beside them" {
@@ -289,7 +266,7 @@ test "whatever its number, a word is read or refused, unless its line is a comme
   }
 
   file = "1\tx\t0\t\n" + (if position == 1 { "\n" } else { "" }) + save_sheet(edit rng, [row])
-  expect outcome(file)
+  expect outcome(file, shows_column: false)
     == if may_be_left_out(number) {
       "x"
     } else if number.parse_digits(10) != position {
@@ -310,9 +287,9 @@ test "a spreadsheet's error is a wrong number on any line, even if every word ha
 
 test "any other row that starts with # is a comment, and 2.1 and 2.10 are still skipped" {
   comment = each("#REF!", "#REF!;y;1", "#N/A;y;1;a;", "#REF! a;y;1;a", "#DIV/0!;y;1;a", "#2;y;1;a")
-  file = "1;x;0;\n{comment}\n2.1;y;1;a\n2.10;y;1;a\n2.01;y;1;a".replace(";", "\t")
+  file = with_tabs("1;x;0;\n{comment}\n2.1;y;1;a\n2.10;y;1;a\n2.01;y;1;a")
   expect outcome(file) == "x"
-  expect read_sentences(file)[0].comments == [comment.replace(";", "\t")]
+  expect read_sentences(file)[0].comments == [with_tabs(comment)]
 }
 
 test "a spreadsheet's error doesn't make a list of a drawing" {

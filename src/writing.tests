@@ -1,31 +1,25 @@
-import random { Rng }
+import random
 import unicode
 import ./reading { read_sentences }
-import ./samples { awkward_tree, list_out, random_tree, random_words }
+import ./samples { SampleWidth, awkward_tree, damaged_list, random_sentences }
 
-fn random_sentences(edit rng: Rng) -> List<CommentedTree> {
-  remarks: List<Text> = ["#", "# text = a\tb  ", "\u{200f}#===", "#1\tx\t0\troot", "#\t\"a\"\t\"\""]
-  List.filled_by(rng.between(1, 3), _ => CommentedTree {
-    comments: List.filled_by(rng.below(3), _ => remarks[rng.below(remarks.size)]),
-    tree: if rng.chance(0.7) {
-      awkward_tree(edit rng)
-    } else {
-      random_tree(edit rng, random_words(edit rng))
-    },
-  })
-}
+const remarks: List<Text> = [
+  "#",
+  "# text = a\tb  ",
+  "\u{200f}#===",
+  "#1\tx\t0\troot",
+  "#\t\"a\"\t\"\"",
+]
 
 test "CoNLL-U reads back as the same sentences" (seed: u32) {
   var rng = random.new(seed)
-  sentences = random_sentences(edit rng)
+  sentences = random_sentences(edit rng, remarks, awkward_share: 0.7)
   expect read_sentences(write_conllu(sentences)) == sentences
 }
 
-type Width = Int where 1 <= it <= 100
-
-test "drawings read back as the same sentences" (seed: u32, style: Style, width: Width) {
+test "drawings read back as the same sentences" (seed: u32, style: Style, width: SampleWidth) {
   var rng = random.new(seed)
-  sentences = random_sentences(edit rng)
+  sentences = random_sentences(edit rng, remarks, awkward_share: 0.7)
   expect read_sentences(write_drawings(sentences, style, width)) == sentences
 }
 
@@ -50,16 +44,11 @@ const noise =
 test "a damaged list is refused at a field, or can be written in both formats" (
   seed: u32,
   style: Style,
-  width: Width,
+  width: SampleWidth,
 ) {
   var rng = random.new(seed)
   tree = awkward_tree(edit rng)
-  var chars = list_out(edit rng, tree).char_list()
-  for _ in 0..=rng.below(3) {
-    chars.insert(rng.below(chars.size), noise[rng.below(noise.size)])
-  }
-
-  file = "1\tFine\t0\t\n\n" + chars.map(c => "{c}").join("")
+  file = damaged_list(edit rng, tree, noise)
   sentences = read_sentences(file) catch refusal {
     var starts: List<Int> = [1]
     for field in file.lines()[refusal.place.line - 1].split('\t') {
