@@ -323,11 +323,12 @@ test "a blank is compared, whether or not it's parted from its punctuation" with
 test "a drawing is compared with a word list" with scenarios {
   with_tool(() => {
     write_file("ana.txt", "+-nsubj-+ +--obj--+\nv       | |       v\nWe      visit   New_York\n")
-    write_file(
-      "parser.conllu",
-      "1\tWe\twe\tPRON\t_\t_\t2\tnsubj\t_\t_\n2\tvisit\tvisit\tVERB\t_\t_\t0\tROOT\t_\t_\n"
-        + "3\tNew York\tNew York\tPROPN\t_\t_\t2\tobl\t_\t_\n\n",
-    )
+    write_file("parser.conllu", tabbed([
+      "1;We;we;PRON;_;_;2;nsubj;_;_",
+      "2;visit;visit;VERB;_;_;0;ROOT;_;_",
+      "3;New York;New York;PROPN;_;_;2;obl;_;_",
+      "",
+    ]))
     stdout = """
       A: ana.txt
       B: parser.conllu
@@ -351,7 +352,7 @@ test "a drawing is compared with a word list" with scenarios {
 
 test "a bad list is refused as a drawing is" with scenarios {
   with_tool(() => {
-    write_file("either.tsv", "1\teat\t0\troot\n2\trice\t1\tobj|obl\n")
+    write_file("either.tsv", tabbed(["1;eat;0;root", "2;rice;1;obj|obl"]))
     expect run_command("table either.tsv")
       == trouble(`either.tsv:2:10: no drawing could hold the label "obj|obl"`)
   })
@@ -370,25 +371,31 @@ test "conllu prints ten fields for each word, below its sentence's comments" wit
     visit  New_York
 
     """
-  stdout = """
-    # sent_id = cat
-    # text_en = The cat sleeps.
-    1\t猫\t_\t_\t_\t_\t2\tnsubj\t_\t_
-    2\t寝る\t_\t_\t_\t_\t0\troot\t_\t_
-
-    1\tvisit\t_\t_\t_\t_\t0\troot\t_\t_
-    2\tNew_York\t_\t_\t_\t_\t1\tobj\t_\t_
-
-
-    """
+  stdout = tabbed([
+    "# sent_id = cat",
+    "# text_en = The cat sleeps.",
+    "1;猫;_;_;_;_;2;nsubj;_;_",
+    "2;寝る;_;_;_;_;0;root;_;_",
+    "",
+    "1;visit;_;_;_;_;0;root;_;_",
+    "2;New_York;_;_;_;_;1;obj;_;_",
+    "",
+  ])
   with_tool(() => {
     expect run_command("conllu -", input: input) == CommandResult { stdout }
   })
 }
 
 test "draw shows a list's whole tree" with scenarios {
-  list = "1\tI\t3\tnsubj\n2\tdidn't\t3\taux\n3\tsee\t0\troot\n4\tthe\t5\tdet\n5\tman\t3\tobj\n"
-    + "6\twith\t7\tcase\n7\tbinoculars\t5\tnmod\n"
+  list = tabbed([
+    "1;I;3;nsubj",
+    "2;didn't;3;aux",
+    "3;see;0;root",
+    "4;the;5;det",
+    "5;man;3;obj",
+    "6;with;7;case",
+    "7;binoculars;5;nmod",
+  ])
   stdout = """
     ┌──nsubj───┐┌───obj───┐┌───nmod────┐
     │   ┌─aux─┐││  ┌─det─┐││  ┌─case──┐│
@@ -403,24 +410,23 @@ test "draw shows a list's whole tree" with scenarios {
 }
 
 test "draw divides sentences, and puts each one's comments above it" with scenarios {
-  list = """
-    # newdoc id = trip
-
-    # sent_id = 1
-    # text_en = Let's go.
-    1-2\tVámonos\t_\t_\t_\t_\t_\t_\t_\t_
-    1\tVamos\tir\tVERB\t_\t_\t0\tROOT\t_\t_
-    2\tnos\tnosotros\tPRON\t_\t_\t1\tobj\t_\t_
-
-
-    # sent_id = 2
-    1\tNueva York\tNueva York\tPROPN\t_\t_\t2\tnsubj\t_\t_
-    2\tduerme\tdormir\tVERB\t_\t_\t0\troot\t_\tSpaceAfter=No
-    2.1\tduerme\t_\t_\t_\t_\t_\t_\t_\t_
-
-    # checked
-
-    """
+  list = tabbed([
+    "# newdoc id = trip",
+    "",
+    "# sent_id = 1",
+    "# text_en = Let's go.",
+    "1-2;Vámonos;_;_;_;_;_;_;_;_",
+    "1;Vamos;ir;VERB;_;_;0;ROOT;_;_",
+    "2;nos;nosotros;PRON;_;_;1;obj;_;_",
+    "",
+    "",
+    "# sent_id = 2",
+    "1;Nueva York;Nueva York;PROPN;_;_;2;nsubj;_;_",
+    "2;duerme;dormir;VERB;_;_;0;root;_;SpaceAfter=No",
+    "2.1;duerme;_;_;_;_;_;_;_;_",
+    "",
+    "# checked",
+  ])
   stdout = """
     # newdoc id = trip
     # sent_id = 1
@@ -472,8 +478,15 @@ test "draw respaces a drawing, without its root mark" with scenarios {
 }
 
 test "nothing is drawn if a later sentence has a cycle" with scenarios {
-  list = "1\tGo\t0\troot\n\n# The second and third words depend on each other.\n"
-    + "1\tthe\t3\tdet\n2\t猫\t3\tnsubj\n3\tsleeps\t2\tacl\n4\there\t0\troot\n"
+  list = tabbed([
+    "1;Go;0;root",
+    "",
+    "# The second and third words depend on each other.",
+    "1;the;3;det",
+    "2;猫;3;nsubj",
+    "3;sleeps;2;acl",
+    "4;here;0;root",
+  ])
   with_tool(() => {
     write_file("loop.tsv", list)
     expect run_command("draw loop.tsv")
@@ -505,10 +518,9 @@ test "every command answers the same for a list as for a drawing" (seed: u32) wi
 
 test "draw indents words that would be a comment or a divider" with scenarios {
   with_tool(() => {
-    expect run_command(
-      "draw -",
-      input: "1\t#tag\t2\tnsubj\n2\ttrends\t0\t\n\t\t\t\n1\t===\t0\troot\n",
-    ) == CommandResult { stdout: "  ┌─nsubj─┐\n  ▼       │\n #tag   trends\n===\n ===\n" }
+    input = tabbed(["1;#tag;2;nsubj", "2;trends;0;", ";;;", "1;===;0;root"])
+    expect run_command("draw -", input: input)
+      == CommandResult { stdout: "  ┌─nsubj─┐\n  ▼       │\n #tag   trends\n===\n ===\n" }
   })
 }
 
@@ -524,15 +536,14 @@ test "what wouldn't read back the same isn't printed" with scenarios {
 }
 
 test "a spreadsheet's quotes don't end up in the table" with scenarios {
-  list = """
-    1\t""\""\t2\tpunct
-    2\tGo\t5\tccomp
-    3\t","\t2\tpunct
-    4\t""\""\t2\tpunct
-    5\tsaid\t0\troot
-    6\t"Ana, Jr."\t5\tnsubj
-
-    """
+  list = tabbed([
+    `1;"""";2;punct`,
+    "2;Go;5;ccomp",
+    `3;",";2;punct`,
+    `4;"""";2;punct`,
+    "5;said;0;root",
+    `6;"Ana, Jr.";5;nsubj`,
+  ])
   stdout = """
     #  word      head  head word  label
     1  "            2  Go         punct
@@ -550,12 +561,7 @@ test "a spreadsheet's quotes don't end up in the table" with scenarios {
 }
 
 test "a list with quotes is spelled the same as a drawing without them" with scenarios {
-  list = """
-    1\tWell\t3\tdiscourse\r
-    2\t","\t1\tpunct\r
-    3\tgo\t0\t\r
-
-    """
+  list = tabbed(["1;Well;3;discourse", `2;",";1;punct`, "3;go;0;"]).replace("\n", "\r\n")
   drawing = """
     +--discourse--+
     |+-punct-+    |
@@ -578,26 +584,24 @@ test "a list with quotes is spelled the same as a drawing without them" with sce
 }
 
 test "a field that isn't quoted keeps its quotation marks" with scenarios {
-  list = """
-    1\t"\t"\tX\t_\t_\t2\tpunct\t_\t_
-    2\t"Well\t"Well\tX\t_\t_\t0\troot\t_\t_
-    3\t5"\t5"\tX\t_\t_\t2\tobj\t_\t_
-    4\t""\"""\"\t""\tX\t_\t_\t2\tpunct\t_\t_
-    5\t"a"b"\t"a"b"\tX\t_\t_\t2\tdep\t_\t_
-    6\t""\"\t""\"\tX\t_\t_\t2\tpunct\t_\t_
-
-
-    """
-  stdout = """
-    #  word   head  head word  label
-    1  "         2  "Well      punct
-    2  "Well     0  -          root
-    3  5"        2  "Well      obj
-    4  ""        2  "Well      punct
-    5  "a"b"     2  "Well      dep
-    6  ""\"       2  "Well      punct
-
-    """
+  list = tabbed([
+    `1;";";X;_;_;2;punct;_;_`,
+    `2;"Well;"Well;X;_;_;0;root;_;_`,
+    `3;5";5";X;_;_;2;obj;_;_`,
+    `4;"""""";"";X;_;_;2;punct;_;_`,
+    `5;"a"b";"a"b";X;_;_;2;dep;_;_`,
+    `6;""";""";X;_;_;2;punct;_;_`,
+    "",
+  ])
+  stdout = tabbed([
+    "#  word   head  head word  label",
+    `1  "         2  "Well      punct`,
+    `2  "Well     0  -          root`,
+    `3  5"        2  "Well      obj`,
+    `4  ""        2  "Well      punct`,
+    `5  "a"b"     2  "Well      dep`,
+    `6  """       2  "Well      punct`,
+  ])
   with_tool(() => {
     write_file("bank.conllu", list)
     expect run_command("table bank.conllu") == CommandResult { stdout }
@@ -628,11 +632,7 @@ test "quotes mean nothing special in a drawing" with scenarios {
 }
 
 test "a tab divides fields, even between quotes" with scenarios {
-  list = """
-    1\teat\t0\troot
-    2\t"red\trice"\t1\tobj
-
-    """
+  list = tabbed(["1;eat;0;root", `2;"red;rice";1;obj`])
   with_tool(() => {
     write_file("sheet.tsv", list)
     expect run_command("table sheet.tsv")
@@ -647,13 +647,12 @@ test "conllu quotes just the words and labels that would be read as quoted" with
     "     ","   ""
 
     """
-  stdout = """
-    1\t"\t_\t_\t_\t_\t0\troot\t_\t_
-    2\t""\",""\"\t_\t_\t_\t_\t1\t""\"q""\"\t_\t_
-    3\t""\"""\"\t_\t_\t_\t_\t2\t5"\t_\t_
-
-
-    """
+  stdout = tabbed([
+    `1;";_;_;_;_;0;root;_;_`,
+    `2;""",""";_;_;_;_;1;"""q""";_;_`,
+    `3;"""""";_;_;_;_;2;5";_;_`,
+    "",
+  ])
   with_tool(() => {
     expect run_command("conllu -", input: input) == CommandResult { stdout }
     expect run_command("table -", input: stdout) == run_command("table -", input: input)
@@ -661,64 +660,54 @@ test "conllu quotes just the words and labels that would be read as quoted" with
 }
 
 test "a quoted comment loses its quotes, and any other keeps them" with scenarios {
-  input = """
-    "# text = Yes, sir"\t\t\t
-    "# ""Yes, sir"" is polite."
-    1\tYes\t0\troot
-    2\t","\t3\tpunct
-    3\tsir\t1\tvocative
-    \t\t\t
-    # "a", as ""typed""
-    1\t"#1, please"\t0\troot
-
-    """
-  stdout = """
-    # text = Yes, sir\t\t\t
-    # "Yes, sir" is polite.
-     +-vocative--+
-     |  +-punct-+|
-     |  v       |v
-    Yes ,       sir
-    ===
-    # "a", as ""typed""
-     #1,_please
-
-    """
+  input = tabbed([
+    `"# text = Yes, sir";;;`,
+    `"# ""Yes, sir"" is polite."`,
+    "1;Yes;0;root",
+    `2;",";3;punct`,
+    "3;sir;1;vocative",
+    ";;;",
+    `# "a", as ""typed""`,
+    `1;"#1, please";0;root`,
+  ])
+  stdout = tabbed([
+    "# text = Yes, sir;;;",
+    `# "Yes, sir" is polite.`,
+    " +-vocative--+",
+    " |  +-punct-+|",
+    " |  v       |v",
+    "Yes ,       sir",
+    "===",
+    `# "a", as ""typed""`,
+    " #1,_please",
+  ])
   with_tool(() => {
     expect run_command("draw - --ascii", input: input) == CommandResult { stdout }
   })
 }
 
 test "a list may have every field quoted" with scenarios {
-  input = """
-    "1"\t"Vive"\t"0"\t"root"
-    "2-3"\t"du"\t"_"\t"_"
-    "2"\t"de"\t"4"\t"case"
-    "3"\t "le" \t" 4 "\t"det"
-    "4"\t" New York "\t"1"\t"obl, arg"
-
-    """
-  stdout = """
-    1\tVive\t_\t_\t_\t_\t0\troot\t_\t_
-    2\tde\t_\t_\t_\t_\t4\tcase\t_\t_
-    3\tle\t_\t_\t_\t_\t4\tdet\t_\t_
-    4\tNew_York\t_\t_\t_\t_\t1\tobl, arg\t_\t_
-
-
-    """
+  input = tabbed([
+    `"1";"Vive";"0";"root"`,
+    `"2-3";"du";"_";"_"`,
+    `"2";"de";"4";"case"`,
+    `"3"; "le" ;" 4 ";"det"`,
+    `"4";" New York ";"1";"obl, arg"`,
+  ])
+  stdout = tabbed([
+    "1;Vive;_;_;_;_;0;root;_;_",
+    "2;de;_;_;_;_;4;case;_;_",
+    "3;le;_;_;_;_;4;det;_;_",
+    "4;New_York;_;_;_;_;1;obl, arg;_;_",
+    "",
+  ])
   with_tool(() => {
     expect run_command("conllu -", input: input) == CommandResult { stdout }
   })
 }
 
 test "a refusal's column counts the quotes" with scenarios {
-  list = """
-    "# Yes, no"
-    "1"\t"a,b"\t"2"\t"dep"
-    2\tc\t1\tdep
-    3\td\t0\troot
-
-    """
+  list = tabbed([`"# Yes, no"`, `"1";"a,b";"2";"dep"`, "2;c;1;dep", "3;d;0;root"])
   with_tool(() => {
     write_file("sheet.tsv", list)
     expect run_command("table sheet.tsv")
@@ -727,7 +716,7 @@ test "a refusal's column counts the quotes" with scenarios {
 }
 
 test "a comment doesn't swallow the sentences after a lone CR" with scenarios {
-  list = "# id = 1\r1\tStop\t0\troot\r2\there\t1\tadvmod\r\r# id = 2\n1\tGo\t0\troot\n"
+  list = tabbed(["# id = 1\r1;Stop;0;root\r2;here;1;advmod\r\r# id = 2", "1;Go;0;root"])
   with_tool(() => {
     write_file("a.tsv", list)
     write_file("b.tsv", list.replace("advmod", "obl"))
@@ -788,7 +777,7 @@ test "a word with a broken number doesn't vanish" with scenarios {
 }
 
 test "conllu won't print a drawing's comment that a list would take for a word" with scenarios {
-  input = "#N/A\ta\tb\tc\nGo\n"
+  input = tabbed(["#N/A;a;b;c", "Go"])
   with_tool(() => {
     expect run_command("draw -", input: input) == CommandResult { stdout: input }
     expect run_command("conllu -", input: input)
