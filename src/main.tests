@@ -1,4 +1,4 @@
-// These tests run the real main on a simulated machine.
+// These tests, and those in commands/, run the real main on a simulated machine.
 import random
 import server/scenarios { CommandResult, run_command, start_command, write_file }
 import ./helpers { tabbed }
@@ -8,9 +8,10 @@ import ./slow_reading { slow_trace }
 import ./tree { Tree }
 
 const ana: [u8] = embed "../examples/ana.txt"
+
 const ben: [u8] = embed "../examples/ben.txt"
 
-fn with_tool(scene: fn()) {
+pub fn with_tool(scene: fn()) {
   scenarios.run(main, autostart: false, () => {
     write_file("ana.txt", ana)
     write_file("ben.txt", ben)
@@ -18,7 +19,7 @@ fn with_tool(scene: fn()) {
   })
 }
 
-fn trouble(message: Str) -> CommandResult {
+pub fn trouble(message: Str) -> CommandResult {
   CommandResult { exit_code: 2, stderr: "arcs: {message}\n" }
 }
 
@@ -40,16 +41,6 @@ test "table lists each word's head" with scenarios {
     expect run_command("table -", input: "Go\n===\n走\n").stdout
       == "#  word  head  head word  label\n1  Go       0  -          root\n\n"
         + "#  word  head  head word  label\n1  走       0  -          root\n"
-  })
-}
-
-test "a file that's refused prints no table at all" with scenarios {
-  with_tool(() => {
-    write_file("bad", "fine\n===\n+-+\n| v\na b\n")
-    expect run_command("table bad") == trouble("bad:3:1: this arc has no label")
-    write_file("latin1", [u8(0xe9)])
-    expect run_command("table latin1") == trouble("latin1: this isn't UTF-8 text")
-    expect run_command("table gone") == trouble("gone: no such file or folder")
   })
 }
 
@@ -142,22 +133,6 @@ test "one disputed sentence is enough for exit code 1, and only those are counte
     for at, label in labels {
       expect outcome.stdout.contains("Sentence {at + 1}\n") == (label == "b")
     }
-  })
-}
-
-test "files with different sentences aren't compared" with scenarios {
-  with_tool(() => {
-    write_file("one", "I\n")
-    write_file("two", "I\n===\nI\n")
-    expect run_command("compare one two") == trouble("one has 1 sentence, but two has 2")
-    expect run_command("compare one ana.txt") == trouble(
-      "sentence 1 isn't spelled the same in both files: one has nothing where ana.txt has \"didn't\""
-    )
-    expect run_command("compare two one") == trouble("two has 2 sentences, but one has 1")
-    expect run_command("compare two -", input: "I\n===\nI.\n") == trouble(
-      `sentence 2 isn't spelled the same in both files: two has nothing where - has "I."`
-    )
-    expect run_command("compare - -") == trouble("only one file can be standard input")
   })
 }
 
@@ -300,15 +275,6 @@ test "the report redraws every disputed arc, and no other" (seed: u32) with scen
   })
 }
 
-test "a bar that's drawn with an unknown line isn't read as part of its label" with scenarios {
-  with_tool(() => {
-    write_file("short", "┌╌╌obj╌╌┐\n│       ▼\nsee     it\n")
-    write_file("long", "┌╌╌╌obj╌╌╌┐\n│         ▼\nsee       it\n")
-    expect run_command("compare short long")
-      == trouble(`short:1:2: "╌╌obj╌╌" isn't just a label: draw its bar with - or ─`)
-  })
-}
-
 test "a blank is compared, whether or not it's parted from its punctuation" with scenarios {
   with_tool(() => {
     write_file("joined", "+obj+\n|   v\nsee __?\n")
@@ -347,14 +313,6 @@ test "a drawing is compared with a word list" with scenarios {
 
       """
     expect run_command("compare ana.txt parser.conllu") == CommandResult { exit_code: 1, stdout }
-  })
-}
-
-test "a bad list is refused as a drawing is" with scenarios {
-  with_tool(() => {
-    write_file("either.tsv", tabbed(["1;eat;0;root", "2;rice;1;obj|obl"]))
-    expect run_command("table either.tsv")
-      == trouble(`either.tsv:2:10: no drawing could hold the label "obj|obl"`)
   })
 }
 
@@ -409,45 +367,6 @@ test "draw shows a list's whole tree" with scenarios {
   })
 }
 
-test "draw divides sentences, and puts each one's comments above it" with scenarios {
-  list = tabbed([
-    "# newdoc id = trip",
-    "",
-    "# sent_id = 1",
-    "# text_en = Let's go.",
-    "1-2;Vámonos;_;_;_;_;_;_;_;_",
-    "1;Vamos;ir;VERB;_;_;0;ROOT;_;_",
-    "2;nos;nosotros;PRON;_;_;1;obj;_;_",
-    "",
-    "",
-    "# sent_id = 2",
-    "1;Nueva York;Nueva York;PROPN;_;_;2;nsubj;_;_",
-    "2;duerme;dormir;VERB;_;_;0;root;_;SpaceAfter=No",
-    "2.1;duerme;_;_;_;_;_;_;_;_",
-    "",
-    "# checked",
-  ])
-  stdout = """
-    # newdoc id = trip
-    # sent_id = 1
-    # text_en = Let's go.
-      +-obj-+
-      |     v
-    Vamos  nos
-    ===
-    # sent_id = 2
-    # checked
-        +-nsubj--+
-        v        |
-    Nueva_York duerme
-
-    """
-  with_tool(() => {
-    write_file("trip.conllu", list)
-    expect run_command("draw trip.conllu --ascii") == CommandResult { stdout }
-  })
-}
-
 test "draw respaces a drawing, without its root mark" with scenarios {
   drawing = """
     # Respace this for a narrow page.
@@ -474,23 +393,6 @@ test "draw respaces a drawing, without its root mark" with scenarios {
   with_tool(() => {
     write_file("wide.txt", drawing)
     expect run_command("draw wide.txt --width 24") == CommandResult { stdout }
-  })
-}
-
-test "nothing is drawn if a later sentence has a cycle" with scenarios {
-  list = tabbed([
-    "1;Go;0;root",
-    "",
-    "# The second and third words depend on each other.",
-    "1;the;3;det",
-    "2;猫;3;nsubj",
-    "3;sleeps;2;acl",
-    "4;here;0;root",
-  ])
-  with_tool(() => {
-    write_file("loop.tsv", list)
-    expect run_command("draw loop.tsv")
-      == trouble("loop.tsv:5:6: the arcs form a cycle: 猫 -> sleeps -> 猫")
   })
 }
 
@@ -524,122 +426,6 @@ test "draw indents words that would be a comment or a divider" with scenarios {
   })
 }
 
-test "what wouldn't read back the same isn't printed" with scenarios {
-  // The prefix ൎ takes a space into its word, which a list would read as _. The Kelvin sign keeps
-  // its joiner and becomes a K, which wouldn't keep it.
-  (command, word) =
-    each(("conllu", "കൎ x"), ("conllu", "\u{212a}\u{200d}"), ("draw", "\u{212a}\u{200d}"))
-  with_tool(() => {
-    expect run_command("{command} -", input: "fine\n===\n{word}\n")
-      == trouble("-: sentence 2 has a word, label or comment that wouldn't read back the same")
-  })
-}
-
-test "a spreadsheet's quotes don't end up in the table" with scenarios {
-  list = tabbed([
-    `1;"""";2;punct`,
-    "2;Go;5;ccomp",
-    `3;",";2;punct`,
-    `4;"""";2;punct`,
-    "5;said;0;root",
-    `6;"Ana, Jr.";5;nsubj`,
-  ])
-  stdout = """
-    #  word      head  head word  label
-    1  "            2  Go         punct
-    2  Go           5  said       ccomp
-    3  ,            2  Go         punct
-    4  "            2  Go         punct
-    5  said         0  -          root
-    6  Ana,_Jr.     5  said       nsubj
-
-    """
-  with_tool(() => {
-    write_file("sheet.tsv", list)
-    expect run_command("table sheet.tsv") == CommandResult { stdout }
-  })
-}
-
-test "a list with quotes is spelled the same as a drawing without them" with scenarios {
-  list = tabbed(["1;Well;3;discourse", `2;",";1;punct`, "3;go;0;"]).replace("\n", "\r\n")
-  drawing = """
-    +--discourse--+
-    |+-punct-+    |
-    v|       v    |
-    Well     ,    go
-
-    """
-  stdout = """
-    A: sheet.tsv
-    B: ana.txt
-
-    No disagreements in 1 sentence.
-
-    """
-  with_tool(() => {
-    write_file("sheet.tsv", list)
-    write_file("ana.txt", drawing)
-    expect run_command("compare sheet.tsv ana.txt") == CommandResult { stdout }
-  })
-}
-
-test "a field that isn't quoted keeps its quotation marks" with scenarios {
-  list = tabbed([
-    `1;";";X;_;_;2;punct;_;_`,
-    `2;"Well;"Well;X;_;_;0;root;_;_`,
-    `3;5";5";X;_;_;2;obj;_;_`,
-    `4;"""""";"";X;_;_;2;punct;_;_`,
-    `5;"a"b";"a"b";X;_;_;2;dep;_;_`,
-    `6;""";""";X;_;_;2;punct;_;_`,
-    "",
-  ])
-  stdout = tabbed([
-    "#  word   head  head word  label",
-    `1  "         2  "Well      punct`,
-    `2  "Well     0  -          root`,
-    `3  5"        2  "Well      obj`,
-    `4  ""        2  "Well      punct`,
-    `5  "a"b"     2  "Well      dep`,
-    `6  """       2  "Well      punct`,
-  ])
-  with_tool(() => {
-    write_file("bank.conllu", list)
-    expect run_command("table bank.conllu") == CommandResult { stdout }
-  })
-}
-
-test "quotes mean nothing special in a drawing" with scenarios {
-  input = """
-    "#1"
-    ===
-    +-"q"-+
-    |     v
-    say  ","
-
-    """
-  stdout = """
-    #  word  head  head word  label
-    1  "#1"     0  -          root
-
-    #  word  head  head word  label
-    1  say      0  -          root
-    2  ","      1  say        "q"
-
-    """
-  with_tool(() => {
-    expect run_command("table -", input: input) == CommandResult { stdout }
-  })
-}
-
-test "a tab divides fields, even between quotes" with scenarios {
-  list = tabbed(["1;eat;0;root", `2;"red;rice";1;obj`])
-  with_tool(() => {
-    write_file("sheet.tsv", list)
-    expect run_command("table sheet.tsv")
-      == trouble("sheet.tsv:2:1: a word needs 4 or 10 fields, divided by tabs, but this line has 5")
-  })
-}
-
 test "conllu quotes just the words and labels that would be read as quoted" with scenarios {
   input = """
     +-"q"-++-5"-+
@@ -656,147 +442,6 @@ test "conllu quotes just the words and labels that would be read as quoted" with
   with_tool(() => {
     expect run_command("conllu -", input: input) == CommandResult { stdout }
     expect run_command("table -", input: stdout) == run_command("table -", input: input)
-  })
-}
-
-test "a quoted comment loses its quotes, and any other keeps them" with scenarios {
-  input = tabbed([
-    `"# text = Yes, sir";;;`,
-    `"# ""Yes, sir"" is polite."`,
-    "1;Yes;0;root",
-    `2;",";3;punct`,
-    "3;sir;1;vocative",
-    ";;;",
-    `# "a", as ""typed""`,
-    `1;"#1, please";0;root`,
-  ])
-  stdout = tabbed([
-    "# text = Yes, sir;;;",
-    `# "Yes, sir" is polite.`,
-    " +-vocative--+",
-    " |  +-punct-+|",
-    " |  v       |v",
-    "Yes ,       sir",
-    "===",
-    `# "a", as ""typed""`,
-    " #1,_please",
-  ])
-  with_tool(() => {
-    expect run_command("draw - --ascii", input: input) == CommandResult { stdout }
-  })
-}
-
-test "a list may have every field quoted" with scenarios {
-  input = tabbed([
-    `"1";"Vive";"0";"root"`,
-    `"2-3";"du";"_";"_"`,
-    `"2";"de";"4";"case"`,
-    `"3"; "le" ;" 4 ";"det"`,
-    `"4";" New York ";"1";"obl, arg"`,
-  ])
-  stdout = tabbed([
-    "1;Vive;_;_;_;_;0;root;_;_",
-    "2;de;_;_;_;_;4;case;_;_",
-    "3;le;_;_;_;_;4;det;_;_",
-    "4;New_York;_;_;_;_;1;obl, arg;_;_",
-    "",
-  ])
-  with_tool(() => {
-    expect run_command("conllu -", input: input) == CommandResult { stdout }
-  })
-}
-
-test "a refusal's column counts the quotes" with scenarios {
-  list = tabbed([`"# Yes, no"`, `"1";"a,b";"2";"dep"`, "2;c;1;dep", "3;d;0;root"])
-  with_tool(() => {
-    write_file("sheet.tsv", list)
-    expect run_command("table sheet.tsv")
-      == trouble("sheet.tsv:2:11: the arcs form a cycle: a,b -> c -> a,b")
-  })
-}
-
-test "a comment doesn't swallow the sentences after a lone CR" with scenarios {
-  list = tabbed(["# id = 1\r1;Stop;0;root\r2;here;1;advmod\r\r# id = 2", "1;Go;0;root"])
-  with_tool(() => {
-    write_file("a.tsv", list)
-    write_file("b.tsv", list.replace("advmod", "obl"))
-    expect run_command("compare a.tsv b.tsv")
-      == trouble("a.tsv:1:9: a comment can't have U+000D in it")
-  })
-}
-
-test "a comment can't send an escape to the terminal" with scenarios {
-  with_tool(() => {
-    expect run_command("draw -", input: "Go\n# \u{1b}[2J\n")
-      == trouble("-:2:3: a comment can't have U+001B in it")
-  })
-}
-
-test "a sheet may quote its empty fields" with scenarios {
-  sheet = [
-    `"# text";"Go, ""home""";"";""`,
-    `"1";"Go";"0";""`,
-    `"2";"home";"1";"obj"`,
-    `"";"";"";""`,
-    `"1";"Type";"0";""`,
-    `"2";"""""";"1";"obj"`,
-  ]
-  stdout = [
-    `# text;Go, "home";;`,
-    "1;Go;_;_;_;_;0;root;_;_",
-    "2;home;_;_;_;_;1;obj;_;_",
-    "",
-    "1;Type;_;_;_;_;0;root;_;_",
-    `2;"""""";_;_;_;_;1;obj;_;_`,
-    "",
-  ]
-  with_tool(() => {
-    write_file("sheet.tsv", tabbed(sheet).replace("\n", "\r\n"))
-    expect run_command("conllu sheet.tsv") == CommandResult { stdout: tabbed(stdout) }
-  })
-}
-
-test "a label or word that's left empty is refused, though it's quoted" with scenarios {
-  with_tool(() => {
-    write_file("sheet.tsv", tabbed([`"1";"Go";"0";""`, `"2";"home";"1";""`]))
-    expect run_command("table sheet.tsv")
-      == trouble(`sheet.tsv:2:16: no drawing could hold the label ""`)
-    write_file("bank.conllu", tabbed(["1;Go;go;X;_;_;0;root;_;_", `2;"";"";X;_;_;1;punct;_;_`]))
-    expect run_command("table bank.conllu")
-      == trouble(`bank.conllu:2:3: no drawing could hold the word ""`)
-  })
-}
-
-test "a word with a broken number doesn't vanish" with scenarios {
-  list = tabbed(["1;Go;0;root", each("#REF!", "2.0") + ";home;1;obj"])
-  with_tool(() => {
-    write_file("a.tsv", list)
-    write_file("b.tsv", list.replace("obj", "obl"))
-    expect run_command("compare a.tsv b.tsv") == trouble("a.tsv:2:1: this should be word number 2")
-  })
-}
-
-test "conllu won't print a drawing's comment that a list would take for a word" with scenarios {
-  input = tabbed(["#N/A;a;b;c", "Go"])
-  with_tool(() => {
-    expect run_command("draw -", input: input) == CommandResult { stdout: input }
-    expect run_command("conllu -", input: input)
-      == trouble("-: sentence 1 has a word, label or comment that wouldn't read back the same")
-  })
-}
-
-test "a dotted bar, or an arrow on a bar, isn't read as part of its label" with scenarios {
-  (drawing, column, text) = each(
-    ("+. . obj . .+\n|           v\nGo        home\n", 2, ". . obj . ."),
-    ("+--obj->+\n|       v\nGo     home\n", 4, "obj->"),
-    ("+---->+\n|     v\nGo   home\n", 6, ">"),
-  )
-  with_tool(() => {
-    write_file("a.txt", drawing)
-    write_file("b.txt", "+--obj--+\n|       v\nGo     home\n")
-    expect run_command("compare a.txt b.txt") == trouble(
-      "a.txt:1:{column}: \"{text}\" starts or ends with a symbol that could be part of its bar"
-    )
   })
 }
 
@@ -916,14 +561,6 @@ test "another style, height, line break and division are no disagreement" with s
   })
 }
 
-test "a word with two parents is refused at its second arrowhead" with scenarios {
-  with_tool(() => {
-    write_file("two.txt", "+-obj-++-nsubj-+\n|     vv       |\nsaw   her    leave\n")
-    expect run_command("table two.txt")
-      == trouble(`two.txt:2:8: "her" has two parents, "saw" and "leave"`)
-  })
-}
-
 test "draw keeps a label that would pass for a line off its bar's end" with scenarios {
   input = tabbed(["1;Which;3;??", "2;is;4;cop", "3;one;4;nsubj", "4;ready;0;root"])
   stdout = """
@@ -935,30 +572,5 @@ test "draw keeps a label that would pass for a line off its bar's end" with scen
     """
   with_tool(() => {
     expect run_command("draw - --ascii", input: input) == CommandResult { stdout }
-  })
-}
-
-test "a skipped line doesn't swallow the words after a lone CR" with scenarios {
-  with_tool(() => {
-    write_file("old.tsv", tabbed(["1-2;du;_;_\r1;de;0;root\r2;le;1;det\r\r", "1;Go;0;root"]))
-    expect run_command("table old.tsv")
-      == trouble("old.tsv:1:10: another word starts after U+000D here, so end the line with LF")
-  })
-}
-
-test "conllu names the sentence whose comment a list would take for a word" with scenarios {
-  with_tool(() => {
-    write_file("note.txt", tabbed(["Stop", "===", "#N/A;no;gloss;yet", "Go"]))
-    expect run_command("conllu note.txt") == trouble(
-      "note.txt: sentence 2 has a word, label or comment that wouldn't read back the same"
-    )
-  })
-}
-
-test "a file whose first number has a space before it is read as a drawing" with scenarios {
-  with_tool(() => {
-    write_file("sheet.tsv", tabbed([" 1;Go;0;root"]))
-    expect run_command("table sheet.tsv")
-      == trouble("sheet.tsv:1:3: a tab has no fixed width, so use spaces")
   })
 }
