@@ -3,8 +3,9 @@ import random { Rng }
 import unicode
 import ./comparison { compare }
 import ./disagreements { cut_into_pieces }
+import ./helpers { read }
 import ./reading { read_sentences }
-import ./samples { list_out, random_tree, save_sheet, scribble }
+import ./samples { list_out, random_tree, save_sheet, scribble, text_of }
 import ./tree { Tree }
 import ./word_table { word_table }
 import ./writing { Format, write }
@@ -54,6 +55,22 @@ fn tree_from(seed: u32, words: [Text]) -> Tree {
 
 fn visible(text: Str) -> Text { unicode.split_where(text, c => invisibles.has(c)).join("") }
 
+// Divides `letters` into words that each start with a joiner, and have a separator between letters.
+fn spelled_out(edit rng: Rng) -> List<Text> {
+  var words = List<Text>()
+  for c in letters {
+    if words.is_empty() or rng.chance(0.4) {
+      words.push("{joiner}{c}")
+    } else {
+      words[words.size - 1].add("{separator}{c}")
+    }
+  }
+
+  words
+}
+
+fn word_of(text: Str) -> Text { read_sentences(text)[0].tree.words[0] }
+
 test "a word keeps just the invisible characters that spell it, in every format" (seed: u32) {
   var rng = random.new(seed)
   typed = List.filled_by(rng.between(1, 5), _ => random_word(edit rng))
@@ -83,20 +100,6 @@ test "a drawn word keeps the same ones as a listed word" (seed: u32) {
   expect tree.words == [as_kept(first), as_kept(second)]
 }
 
-// Divides `letters` into words that each start with a joiner, and have a separator between letters.
-fn spelled_out(edit rng: Rng) -> List<Text> {
-  var words = List<Text>()
-  for c in letters {
-    if words.is_empty() or rng.chance(0.4) {
-      words.push("{joiner}{c}")
-    } else {
-      words[words.size - 1].add("{separator}{c}")
-    }
-  }
-
-  words
-}
-
 test "a redrawing keeps them, wherever it cuts the words" (seed: u32) {
   var rng = random.new(seed)
   first = tree_from(seed, spelled_out(edit rng))
@@ -106,8 +109,6 @@ test "a redrawing keeps them, wherever it cuts the words" (seed: u32) {
     expect piece.text == "{joiner}{spelling}"
   }
 }
-
-fn word_of(text: Str) -> Text { read_sentences(text)[0].tree.words[0] }
 
 test "a letter counts with its accents, however they were typed" {
   expect word_of("e\u{301}\u{180e}e\u{301}") == "é\u{180e}é"
@@ -136,4 +137,24 @@ test "a label keeps a vowel separator, but not a joiner that it starts with" {
 test "a label loses a joiner after a space too, unless a vowel sign clings to it" {
   (typed, kept) = each(("a \u{200d}\u{647}", "a \u{647}"), ("a \u{200d}ำ", "a \u{200d}ำ"))
   expect read_sentences("1\tx\t0\t\n2\ty\t1\t{typed}")[0].tree.parents[1]?.label == kept
+}
+
+test "an invisible character anywhere in a drawing changes nothing" {
+  invisible = each('\u{200b}', '\u{200c}', '\u{200d}', '\u{2060}', '\u{fe0e}')
+  drawing = each("┌─obj-[1]\n▼\nx\n\n[1]+\n   |\n   y", "+---+\nv   │\nx   y")
+  for at in 0..=drawing.char_count() {
+    var chars = drawing.char_list()
+    chars.insert(at, invisible)
+    expect read(text_of(chars).lines()) == read(drawing.lines())
+  }
+}
+
+test "an invisible character changes nothing in a comment or a divider either" {
+  invisible = each('\u{feff}', '\u{200b}', '\u{200d}', '\u{200e}', '\u{200f}', '\u{2060}')
+  file = "#a\n===\nx\n# b\n==={each("", " ", "\u{a0}", "\u{3000}")}\n #c\n====\n==\n"
+  for at in 0..=file.char_count() {
+    var chars = file.char_list()
+    chars.insert(at, invisible)
+    expect read(text_of(chars).lines()) == "x / #c / =="
+  }
 }

@@ -6,7 +6,6 @@ import ./samples { list_out, random_tree, random_words, scribble }
 import ./tree { Tree }
 
 const ana: [u8] = embed "../examples/ana.txt"
-
 const ben: [u8] = embed "../examples/ben.txt"
 
 pub fn with_tool(scene: fn()) {
